@@ -1,0 +1,20 @@
+# Notes
+
+## Open questions
+- **Which simulator will load the strands?** The spec names none, so the files are JSON, and the
+  physics is the rod that README.md describes. A rest shape is exact only for that rod. A simulator
+  that twists more easily than it bends, or pins the first segment, will settle a little differently.
+- **Should the command stiffen a strand, or only list it?** It does both, since the spec has a limit
+  on raising stiffness. A strand that gives no limit is never stiffened.
+- **What should be written for a strand that is unstable even at its limit?** It's written as it was
+  sculpted, with its own stiffness, and flagged. A rest shape that doesn't hold can flip the strand
+  somewhere stranger than a plain droop.
+
+## Rules that must always hold
+1. Every strand keeps its name, its place in the order and its number of points.
+2. A strand's root never moves.
+3. Stiffness is never raised beyond the artist's limit, and is never lowered.
+4. A strand that settles away from the sculpted shape is flagged as unstable.
+5. Gravity pulls every other strand into the sculpted shape, and no segment changes its length.
+6. A strand is stiffened only if it needs to be, and each one that needs it is listed.
+7. The sculpted file is never overwritten, and the output file is never left half written.
