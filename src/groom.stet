@@ -1,0 +1,54 @@
+// The input: a groom, which is a set of sculpted guide strands and the gravity that they hang in.
+// Every number's range is checked here, as the file is read.
+import json { Json }
+import vectors { Vec3, vec3 }
+
+pub type Vector = Vec3<F64>
+
+// A vector as the files write it, [x, y, z].
+pub type Point = [F64; 3]
+
+pub type Mass = F64 where it >= 0.0, "can't be negative"
+pub type Stiffness = F64 where it > 0.0, "must be more than 0"
+
+pub data Strand {
+  name: Text,
+  points: List<Point>,  // from the root to the tip
+  mass: Mass,
+  stiffness: Stiffness,
+  max_stiffness: Stiffness? = none,
+}
+  where points.size >= 2, "needs at least two points",
+    length_of(points) > 0.0, "has all of its points in one place",
+    length_of(points).is_finite(), "is too long to measure",
+    stiffness <= (max_stiffness else stiffness), "has a stiffness above its max_stiffness"
+
+pub data Groom { gravity: Point = [0.0, -9.81, 0.0], strands: List<Strand> }
+
+Groom is Json
+
+// Unknown fields are refused, so that a misspelled max_stiffness or gravity isn't ignored.
+pub fn parse(source: [u8]) -> Groom { json.decode_strict<Groom>(source, accepts_non_finite: false) }
+
+// The most that the artist allows. A strand that gives no limit mustn't be stiffened at all.
+pub fn Strand.stiffness_limit(self) -> Stiffness { @max_stiffness else @stiffness }
+
+pub fn vector_of(point: Point) -> Vector { vec3(point[0], point[1], point[2]) }
+
+pub fn point_of(vector: Vector) -> Point { [vector.x, vector.y, vector.z] }
+
+// Returns each segment of a chain, as the vector from one point to the next.
+pub fn segments_of(points: [Point]) -> List<Vector> {
+  var segments = List<Vector>()
+  for i in 1..points.size {
+    segments.push(vector_of(points[i]) - vector_of(points[i - 1]))
+  }
+
+  segments
+}
+
+pub fn length_of(points: [Point]) -> F64 {
+  var length = 0.0
+  for segment in segments_of(points) { length += segment.length() }
+  length
+}

@@ -1,0 +1,50 @@
+const two_points = `"points": [[0, 0, 0], [3, 4, 0]]`
+
+fn groom_with(fields: Str) -> Text { `{"strands": [{"name": "a", ` + fields + "}]}" }
+
+fn refusal_of(fields: Str) -> Text {
+  _ = parse(groom_with(fields)) catch e { return "{e}" }
+  "accepted"
+}
+
+test "gravity points down y, and a strand without a limit can't be stiffened" {
+  groom = parse(groom_with(`"mass": 2, "stiffness": 3, ` + two_points))
+  expect groom.gravity == [0.0, -9.81, 0.0]
+  expect groom.strands[0].stiffness_limit() == 3.0
+  expect length_of(groom.strands[0].points) == 5.0
+}
+
+test "a strand's limit is its max_stiffness" {
+  groom = parse(groom_with(`"mass": 2, "stiffness": 3, "max_stiffness": 7, ` + two_points))
+  expect groom.strands[0].stiffness_limit() == 7.0
+}
+
+test "numbers out of range are refused" {
+  expect refusal_of(`"mass": -1, "stiffness": 1, ` + two_points)
+    == `"strands[0].mass": can't be negative`
+  expect refusal_of(`"mass": 1, "stiffness": 0, ` + two_points)
+    == `"strands[0].stiffness": must be more than 0`
+  expect refusal_of(`"mass": 1, "stiffness": 2, "max_stiffness": 1, ` + two_points)
+    == `"strands[0]": has a stiffness above its max_stiffness`
+  expect refusal_of(`"mass": 1, "stiffness": 1e999, ` + two_points)
+    == `"strands[0].stiffness": is out of range`
+  expect refusal_of(`"mass": "NaN", "stiffness": 1, ` + two_points)
+    == `"strands[0].mass": must be a finite number`
+}
+
+test "points that make no chain are refused" {
+  physics = `"mass": 1, "stiffness": 1, `
+  expect refusal_of(physics + `"points": []`) == `"strands[0]": needs at least two points`
+  expect refusal_of(physics + `"points": [[1, 2, 3]]`) == `"strands[0]": needs at least two points`
+  expect refusal_of(physics + `"points": [[1, 2, 3], [1, 2, 3]]`)
+    == `"strands[0]": has all of its points in one place`
+  expect refusal_of(physics + `"points": [[0, 0, 0], [1e308, 0, 0], [-1e308, 0, 0]]`)
+    == `"strands[0]": is too long to measure`
+  expect refusal_of(physics + `"points": [[0, 0, 0], [1, 2]]`)
+    == `"strands[0].points[1]": has the wrong number of items`
+}
+
+test "a misspelled field is refused" {
+  expect refusal_of(`"mass": 1, "stiffness": 1, "max_stifness": 2, ` + two_points)
+    == `"strands[0]": line 1: max_stifness isn't allowed here. Did you mean max_stiffness?`
+}
