@@ -52,3 +52,16 @@ pub fn length_of(points: [Point]) -> F64 {
   for segment in segments_of(points) { length += segment.length() }
   length
 }
+
+// Spreads the strand's mass evenly along it, with half of each segment's share at either end.
+pub fn Strand.mass_at_each_point(self) -> List<F64> {
+  length = length_of(@points)
+  var masses = List.filled(@points.size, 0.0)
+  for i, segment in segments_of(@points) {
+    half = @mass * (segment.length() / length) / 2.0
+    masses[i] += half
+    masses[i + 1] += half
+  }
+
+  masses
+}

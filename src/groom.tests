@@ -48,3 +48,9 @@ test "a misspelled field is refused" {
   expect refusal_of(`"mass": 1, "stiffness": 1, "max_stifness": 2, ` + two_points)
     == `"strands[0]": line 1: max_stifness isn't allowed here. Did you mean max_stiffness?`
 }
+
+test "mass is shared out by length" {
+  points = `"points": [[0, 0, 0], [1, 0, 0], [1, 3, 0]]`
+  groom = parse(groom_with(`"mass": 8, "stiffness": 1, ` + points))
+  expect groom.strands[0].mass_at_each_point() == [1.0, 4.0, 3.0]
+}

@@ -1,0 +1,44 @@
+// The inverse problem: which unloaded shape does gravity pull into the sculpted one?
+//
+// The sculpted shape fixes the torque at each joint, and so how far gravity has bent it. Undoing
+// those bends gives the rest shape exactly, with no iteration.
+import math { pi }
+import vectors { Vec3 }
+import extra/space { Quat }
+import ./groom { Point, Stiffness, Strand, Vector }
+import ./rod { Rod }
+
+// Works backward from the tip, and returns how far gravity bends each joint, as an axis times an
+// angle. Returns none if a joint would bend by half a turn, which is the most that it can resist.
+fn bends_under_gravity(sculpted: Rod) -> List<Vector>? {
+  var bends = List<Vector>(), torque: Vector = Vec3.zero()
+  for _, segment in reverse sculpted.segments {
+    torque += segment.span.cross(segment.load)
+    bend = torque / segment.spring
+    if not bend.is_finite() or bend.length() >= pi { return none }
+    bends.push(bend)
+  }
+
+  bends.reverse()
+  bends
+}
+
+// Returns the rest shape's points, or none if the strand is too soft to have one. The sculpted
+// shape is then in balance, but the balance needn't be stable.
+pub fn rest_shape(strand: Strand, stiffness: Stiffness, gravity: Point) -> List<Point>? {
+  // The rest shape has as many points as the strand, and the very same root.
+  claim if result is some(points) {
+    points.size == strand.points.size and identical(points[0], strand.points[0])
+  }
+
+  bends = try bends_under_gravity(Rod(strand, strand.points, stiffness, gravity))
+  var points: List<Point> = [strand.points[0]]
+  var position = groom.vector_of(strand.points[0]), sag = Quat<F64>.identity()
+  for i, segment in groom.segments_of(strand.points) {
+    sag = Quat.from_rotation_vector(bends[i]).times(sag)
+    position += sag.inverse().rotate(segment)
+    points.push(groom.point_of(position))
+  }
+
+  points
+}

@@ -1,0 +1,40 @@
+// Strands for the other tests. Each has a mass of 1, and most have a length of 1, so that under
+// `down` a stiffness is the reciprocal of the textbooks' load, w L^3 / EI.
+import random
+import vectors { vec3 }
+import ./groom { Point, Stiffness, Strand, Vector }
+
+pub const down: Point = [0.0, -1.0, 0.0]
+pub const up: Point = [0.0, 1.0, 0.0]
+pub const sideways: Point = [1.0, 0.0, 0.0]
+
+pub fn straight(direction: Point, segment_count: Size, stiffness: Stiffness) -> Strand {
+  step = groom.vector_of(direction) / F64(segment_count)
+  points = List.filled_by(segment_count + 1, i => groom.point_of(step * F64(i)))
+  Strand { name: "straight", points, mass: 1.0, stiffness }
+}
+
+pub fn random_vector(edit rng: random.Rng) -> Vector {
+  vec3(rng.normal(), rng.normal(), rng.normal())
+}
+
+// A strand that wanders in three dimensions from a random root, with uneven segments.
+pub fn curly(seed: u16, stiffness: Stiffness) -> Strand {
+  var rng = random.new(seed)
+  segment_count = rng.between(1, 8)
+  var position = random_vector(edit rng), heading = random_vector(edit rng)
+  var points: List<Point> = [groom.point_of(position)]
+  for _ in 0..segment_count {
+    heading = (heading + random_vector(edit rng) * 0.6).normalize_or_zero()
+    position += heading * ((0.5 + rng.float()) / F64(segment_count))
+    points.push(groom.point_of(position))
+  }
+
+  Strand { name: "curly {seed}", points, mass: 1.0, stiffness }
+}
+
+pub fn are_near(a: [Point], b: [Point], tolerance: F64) -> Bool {
+  a.size == b.size and every i in 0..a.size {
+    (groom.vector_of(a[i]) - groom.vector_of(b[i])).length() <= tolerance
+  }
+}
