@@ -1,0 +1,44 @@
+// Symmetric linear systems of 3 by 3 blocks, in which each unknown is tied only to its neighbors.
+// A strand's equations have this form, so they're solved in time proportional to its points.
+import vectors { Vec3 }
+import extra/space { Mat3 }
+import ./groom { Vector }
+
+pub type Matrix = Mat3<F64>
+
+// Stands for  transpose(previous.next) x[i - 1] + own x[i] + next x[i + 1] = right_side.
+pub data Row { own: Matrix, next: Matrix, right_side: Vector }
+
+pub fn identity_times(factor: F64) -> Matrix { Mat3<F64>.identity() * factor }
+
+// Sylvester's criterion. It's false for a matrix that holds a NaN.
+fn is_positive_definite(matrix: Matrix) -> Bool {
+  matrix.x.x > 0.0
+    and matrix.x.x * matrix.y.y > matrix.x.y * matrix.y.x
+    and matrix.determinant() > 0.0
+}
+
+// Solves the system with `shift` added along its diagonal. Returns none unless that system is
+// positive definite, which is how a caller tells the bottom of a valley from a ridge.
+pub fn solve(rows: [Row], shift: F64) -> List<Vector>? {
+  claim if result is some(solution) { solution.size == rows.size }
+
+  // Eliminating each row's predecessor leaves x[i] = solution[i] - factors[i] x[i + 1].
+  var solution = List<Vector>(), factors = List<Matrix>()
+  for i, row in rows {
+    var pivot = row.own + identity_times(shift), right_side = row.right_side
+    if i > 0 {
+      previous = rows[i - 1].next.transpose()
+      pivot -= previous.times(factors[i - 1])
+      right_side -= previous.apply(solution[i - 1])
+    }
+
+    if not is_positive_definite(pivot) { return none }
+    inverse = try pivot.inverse()
+    factors.push(inverse.times(row.next))
+    solution.push(inverse.apply(right_side))
+  }
+
+  for i in reverse 1..rows.size { solution[i - 1] -= factors[i - 1].apply(solution[i]) }
+  solution
+}
