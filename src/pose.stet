@@ -1,0 +1,80 @@
+// A rod in some pose: what energy it has, and how that energy changes as its segments turn.
+import vectors { Vec3, vec3 }
+import extra/space { Mat3, Quat }
+import ./groom { Vector }
+import ./rod { Rod }
+import ./tridiagonal { Matrix, Row, identity_times }
+
+// Each segment's rotation away from its direction in the rest shape.
+pub type Pose = List<Quat<F64>>
+
+// Returns the pose with each segment rotated further by its own axis times angle.
+pub fn turned(pose: Pose, turns: [Vector]) -> Pose {
+  require turns.size == pose.size
+
+  List.filled_by(pose.size, i => Quat.from_rotation_vector(turns[i]).times(pose[i]))
+}
+
+// How far the joint on the root side of a segment is bent, as an axis times an angle.
+fn bend_at(pose: Pose, index: Size) -> Vector {
+  rotation = if index == 0 { pose[0] } else { pose[index].times(pose[index - 1].inverse()) }
+  rotation.to_rotation_vector()
+}
+
+// What's stored in the springs, plus what gravity could still release.
+pub fn energy(rest: Rod, pose: Pose) -> F64 {
+  var total = 0.0
+  for i, segment in rest.segments {
+    total += segment.spring * bend_at(pose, i).length_squared() / 2.0
+    total -= segment.load.dot(pose[i].rotate(segment.span))
+  }
+
+  total
+}
+
+fn outer_product(a: Vector, b: Vector) -> Matrix { Mat3 { x: a * b.x, y: a * b.y, z: a * b.z } }
+
+// The matrix that takes any v to a.cross(v).
+fn cross_product_matrix(a: Vector) -> Matrix {
+  Mat3 { x: vec3(0.0, a.z, -a.y), y: vec3(-a.z, 0.0, a.x), z: vec3(a.y, -a.x, 0.0) }
+}
+
+// The second derivative of half a bend's squared angle. It's 1 around the bend's own axis, and
+// falls across that axis, to 0 at half a turn.
+fn bend_curvature(bend: Vector) -> Matrix {
+  angle = bend.length()
+  if angle < 1e-8 { return identity_times(1.0) }
+  across = angle / 2.0 / (angle / 2.0).tan()
+  identity_times(across) + outer_product(bend, bend) * ((1.0 - across) / (angle * angle))
+}
+
+// Returns Newton's equations for the turns that would bring the pose into balance. Their matrix is
+// the energy's second derivative, and their right side is the torque left over on each segment.
+pub fn balance_equations(rest: Rod, pose: Pose) -> List<Row> {
+  var rows = List<Row>()
+  for i, segment in rest.segments {
+    span = pose[i].rotate(segment.span)
+    load = segment.load
+    gravity_curvature =
+      identity_times(span.dot(load)) - (outer_product(span, load) + outer_product(load, span)) / 2.0
+
+    bend = bend_at(pose, i)
+    spring_torque = bend * segment.spring
+    spring_curvature = bend_curvature(bend) * segment.spring
+    rows.push(Row {
+      own: gravity_curvature + spring_curvature,
+      next: identity_times(0.0),
+      right_side: span.cross(load) - spring_torque,
+    })
+
+    // The same spring pulls back on the segment before it.
+    if i > 0 {
+      edit previous = rows[i - 1]
+      previous.own += spring_curvature
+      previous.next = cross_product_matrix(spring_torque) / 2.0 - spring_curvature
+      previous.right_side += spring_torque
+    }
+  }
+
+  rows
+}
