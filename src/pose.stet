@@ -1,7 +1,7 @@
-// A rod in some pose: what energy it has, and how that energy changes as its segments turn.
+// A rod in some pose: where its points are, what energy it has, and how that energy changes.
 import vectors { Vec3, vec3 }
 import extra/space { Mat3, Quat }
-import ./groom { Vector }
+import ./groom { Point, Vector }
 import ./rod { Rod }
 import ./tridiagonal { Matrix, Row, identity_times }
 
@@ -13,6 +13,17 @@ pub fn turned(pose: Pose, turns: [Vector]) -> Pose {
   require turns.size == pose.size
 
   List.filled_by(pose.size, i => Quat.from_rotation_vector(turns[i]).times(pose[i]))
+}
+
+// Returns where the rod's points are in the scene.
+pub fn points_of(rest: Rod, pose: Pose, root: Point) -> List<Point> {
+  var points: List<Point> = [root], position = groom.vector_of(root)
+  for i, segment in rest.segments {
+    position += pose[i].rotate(segment.span) * rest.length
+    points.push(groom.point_of(position))
+  }
+
+  points
 }
 
 // How far the joint on the root side of a segment is bent, as an axis times an angle.

@@ -1,0 +1,43 @@
+import vectors { vec3 }
+import extra/space { Quat }
+import ./groom { Point, Strand }
+import ./model
+import ./samples { are_near, curly, down, sideways, straight, up }
+
+// Takes the strand's points as its rest shape, tilts it about z, and lets it go.
+fn let_go(strand: Strand, tilt: F64 = 0.0) -> List<Point>? {
+  rest = Rod(strand, strand.points, strand.stiffness, down)
+  start = List.filled(rest.segments.size, Quat.from_rotation_vector(vec3(0.0, 0.0, tilt)))
+  pose.points_of(rest, try settle(rest, start), strand.points[0])
+}
+
+fn tip_of(strand: Strand, tilt: F64 = 0.0) -> Point {
+  let_go(strand, tilt)?.last() else panic("the strand didn't settle")
+}
+
+test "a strand settles where the plain model hangs it" (seed: u16) {
+  strand = curly(seed, 0.5)
+  expected = model.hang(strand.points, strand.mass_at_each_point(), strand.stiffness, down)
+  expect let_go(strand) is some(points) and are_near(points, expected, 1e-9)
+}
+
+test "a stiff cantilever sags by w L^4 / 8 EI" {
+  expect (tip_of(straight(sideways, 100, 1000.0))[1] * 8000.0).is_near(-1.0, 2e-4)
+}
+
+test "a limp strand ends up hanging straight down" {
+  expect are_near([tip_of(straight(each(sideways, up), 20, 1e-7), tilt: 0.1)], [down], 1e-3)
+}
+
+test "an upright strand buckles at Greenhill's load, w L^3 / EI = 7.837" {
+  expect are_near([tip_of(straight(up, 100, 1.0 / 7.83), tilt: 0.1)], [up], 1e-8)
+  expect tip_of(straight(up, 100, 1.0 / 7.85), tilt: 0.1)[0] < -0.05
+}
+
+test "a strand that's balanced on end doesn't count as settled" {
+  expect let_go(straight(up, 4, 0.01)) is none
+}
+
+test "forces that overflow don't settle" {
+  expect let_go(Strand { ..straight(sideways, 4, 1e-300), mass: 1e300 }) is none
+}
