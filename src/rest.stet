@@ -6,7 +6,13 @@ import math { pi }
 import vectors { Vec3 }
 import extra/space { Quat }
 import ./groom { Point, Stiffness, Strand, Vector }
+import ./pose { Pose }
 import ./rod { Rod }
+
+pub data RestShape {
+  points: List<Point>,
+  sculpted_pose: Pose,  // the rotations that take it back to the sculpted shape
+}
 
 // Works backward from the tip, and returns how far gravity bends each joint, as an axis times an
 // angle. Returns none if a joint would bend by half a turn, which is the most that it can resist.
@@ -23,22 +29,23 @@ fn bends_under_gravity(sculpted: Rod) -> List<Vector>? {
   bends
 }
 
-// Returns the rest shape's points, or none if the strand is too soft to have one. The sculpted
-// shape is then in balance, but the balance needn't be stable.
-pub fn rest_shape(strand: Strand, stiffness: Stiffness, gravity: Point) -> List<Point>? {
+// Returns none if the strand is too soft to have a rest shape. Otherwise the sculpted shape is in
+// balance, but the balance needn't be stable.
+pub fn rest_shape(strand: Strand, stiffness: Stiffness, gravity: Point) -> RestShape? {
   // The rest shape has as many points as the strand, and the very same root.
-  claim if result is some(points) {
-    points.size == strand.points.size and identical(points[0], strand.points[0])
+  claim if result is some(shape) {
+    shape.points.size == strand.points.size and identical(shape.points[0], strand.points[0])
   }
 
   bends = try bends_under_gravity(Rod(strand, strand.points, stiffness, gravity))
-  var points: List<Point> = [strand.points[0]]
+  var points: List<Point> = [strand.points[0]], sculpted_pose: Pose = []
   var position = groom.vector_of(strand.points[0]), sag = Quat<F64>.identity()
   for i, segment in groom.segments_of(strand.points) {
     sag = Quat.from_rotation_vector(bends[i]).times(sag)
     position += sag.inverse().rotate(segment)
     points.push(groom.point_of(position))
+    sculpted_pose.push(sag)
   }
 
-  points
+  RestShape { points, sculpted_pose }
 }

@@ -3,10 +3,13 @@
 import random
 import vectors { vec3 }
 import ./groom { Point, Stiffness, Strand, Vector }
+import ./stability { Conditions }
 
 pub const down: Point = [0.0, -1.0, 0.0]
 pub const up: Point = [0.0, 1.0, 0.0]
 pub const sideways: Point = [1.0, 0.0, 0.0]
+
+pub const usual = Conditions { gravity: down, nudge: 5.0, tolerance: 0.001 }
 
 pub fn straight(direction: Point, segment_count: Size, stiffness: Stiffness) -> Strand {
   step = groom.vector_of(direction) / F64(segment_count)

@@ -1,0 +1,82 @@
+import ./model
+import ./samples { are_near, curly, down, sideways, straight, up, usual }
+
+fn holds(strand: Strand, conditions: Conditions = usual) -> Bool {
+  stable_rest_points(strand, strand.stiffness, conditions) is not none
+}
+
+test "the plain model hangs a stable rest shape in the sculpted shape" (seed: u16) {
+  // At 0.3, a long strand that points upward can truly topple. At 1, none of these can.
+  strand = curly(seed, each(0.3, 1.0))
+  points = stable_rest_points(strand, strand.stiffness, usual) else {
+    expect strand.stiffness == 0.3
+    return
+  }
+
+  hung = model.hang(points, strand.mass_at_each_point(), strand.stiffness, down)
+  expect are_near(hung, strand.points, 1e-9)
+}
+
+test "an upright strand holds up to Greenhill's load, whichever way is up" {
+  direction = each(up, sideways, [0.0, 0.0, 1.0], [0.6, 0.0, -0.8])
+  conditions = Conditions { ..usual, gravity: groom.point_of(groom.vector_of(direction) * -1.0) }
+  expect holds(straight(direction, 100, 1.0 / 7.83), conditions)
+  expect not holds(straight(direction, 100, 1.0 / 7.85), conditions)
+}
+
+test "a hanging strand holds, however limp it is" {
+  expect holds(straight(down, 20, each(1.0, 1e-3, 1e-9)))
+}
+
+// Nothing in its own plane would topple this one, so only a nudge out of that plane finds it.
+test "a level strand that's too soft rolls over sideways, as Prandtl's beam does at 12.85" {
+  expect holds(straight(sideways, 100, 1.0 / 12.8))
+  expect not holds(straight(sideways, 100, 1.0 / 12.9))
+}
+
+test "a strand that's too soft to have a rest shape doesn't hold" {
+  expect not holds(straight(sideways, 4, 1e-3))
+}
+
+test "the tolerance says how far is away" {
+  leaning = straight(up, 20, 1.0 / 7.9)  // Its tip settles about a sixth of its length away.
+  expect not holds(leaning, Conditions { ..usual, tolerance: 0.1 })
+  expect holds(leaning, Conditions { ..usual, tolerance: 0.3 })
+}
+
+test "one point that drifts is enough, even if the tip doesn't" {
+  strand = straight([4.0, 0.0, 0.0], 2, 1.0)
+  expect drift(strand, [[0.0, 0.0, 0.0], [2.0, 0.0, 1.0], [4.0, 0.0, 0.0]]) == 0.25
+}
+
+test "a nudge turns the tip by its angle, and the rest in proportion" {
+  strand = straight(sideways, 2, 1.0)
+  shape = rest.rest_shape(strand, 1.0, [0.0, 0.0, 0.0]) else panic("it has no rest shape")
+  rod = Rod(strand, shape.points, 1.0, down)
+  start = nudged(rod, shape.sculpted_pose, vec3(0.0, 0.0, 2.0), 90.0)
+  side = F64(0.125).sqrt()
+  expect are_near(
+    pose.points_of(rod, start, strand.points[0]),
+    [[0.0, 0.0, 0.0], [side, side, 0.0], [side, side + 0.5, 0.0]],
+    1e-15,
+  )
+}
+
+test "repeated points don't change the verdict" {
+  load = each(4.0, 20.0)
+  strand = straight(each(up, sideways), 2, 1.0 / load)
+  repeated = Strand { ..strand, points: [0, 0, 0, 1, 1, 1, 2, 2].map(i => strand.points[i]) }
+  expect holds(repeated) == (load == 4.0)
+}
+
+test "a scene's units don't change the verdict" (seed: u16) {
+  meters = curly(seed, 0.08)
+  points = meters.points.map(point => groom.point_of(groom.vector_of(point) * 100.0))
+  centimeters = Strand { ..meters, points, mass: 1000.0, stiffness: 0.08 * 1e9 }
+  expect holds(centimeters, Conditions { ..usual, gravity: [0.0, -100.0, 0.0] }) == holds(meters)
+}
+
+test "a leaning segment topples if its spring is weaker than gravity's pull away" {
+  // The spring is 0.3 / 0.73 = 0.41, and the pull is 0.5 * 1.32 = 0.66.
+  expect not holds(straight([0.57, 1.32, -0.28], 1, 0.3))
+}
