@@ -1,15 +1,26 @@
 // The command: it reads the arguments and the files, and leaves the rest to the other modules.
 import cli
 import io
+import json
 import system
 import ./groom { Groom }
+import ./solver { CorrectedGroom }
+import ./stability { Degrees, Tolerance }
 
 // Finds the rest shape that gravity pulls into each sculpted strand.
 data Options {
-  groom: cli.FileOrDash,  // the sculpted strands, as JSON, or - for standard input
+  groom: cli.FileOrDash,         // the sculpted strands, as JSON, or - for standard input
+  out: cli.File,                 // where to write the corrected strands
+  nudge: Degrees = 5.0,          // how far the stability test turns each tip
+  tolerance: Tolerance = 0.001,  // how far a point may settle from its place, in strand lengths
 }
 
-Options is cli.Cli { groom as "GROOM" }
+Options is cli.Cli {
+  groom as "GROOM",
+  out as "-o --out FILE",
+  nudge as "--nudge DEGREES",
+  tolerance as "--tolerance FRACTION"
+}
 
 // The ways that a run can fail. Each one holds the message for the user.
 type Failure = bad_input(Text) | write_failed(Text)
@@ -18,13 +29,24 @@ fn read_groom(file: cli.FileOrDash) -> Groom {
   groom.parse(io.reader_or_stdin(file.path()).read_all()) catch e { fail Failure.bad_input("{e}") }
 }
 
-fn run(options: Options) -> u8 {
-  sculpted = read_groom(options.groom)
-  io.write_stdout("{sculpted.strands.size.with_noun("strand", "strands")}\n") catch e {
+fn write_groom(path: Path, corrected: CorrectedGroom) {
+  io.save_or_print(path, add => add(json.encode(corrected) + "\n")) catch e {
     fail Failure.write_failed("{e}")
   }
+}
 
-  0
+fn would_overwrite_input(options: Options) -> Bool {
+  input = options.groom.path() else return false
+  io.is_same_file(input, options.out.path()) catch e { fail Failure.write_failed("{e}") }
+}
+
+fn run(options: Options) -> u8 {
+  sculpted = read_groom(options.groom)
+  if would_overwrite_input(options) { fail Failure.bad_input("--out is the sculpted groom itself") }
+
+  corrected = solver.correct(sculpted, options.nudge, options.tolerance)
+  write_groom(options.out.path(), corrected)
+  if corrected.strands.any(strand => strand.status is :unstable) { 1 } else { 0 }
 }
 
 // Prints the message on standard error, with any control characters escaped, and returns the code.

@@ -1,28 +1,96 @@
 // These tests run the real main on a simulated machine.
-import server/scenarios { CommandResult, run_command }
+import server/scenarios { CommandResult, check_all_or_nothing, read_file, run_command, write_file }
 
-const firm_groom =
-  `{"strands": [{"name": "firm", "points": [[1, 2, 3], [2, 2, 3]], "mass": 1, "stiffness": 50}]}`
+// One upright segment, which stands if its stiffness is over a quarter of its weight.
+fn spike(fields: Str) -> Text {
+  `{"gravity": [0, -1, 0], "strands": [{"name": "spike", "points": [[1, 2, 3], [1, 3, 3]], `
+    + `"mass": 4, `
+    + fields
+    + "}]}"
+}
+
+fn corrected_spike(status: Str, stiffness: Str) -> Text {
+  `{"gravity":[0,-1,0],"strands":[{"name":"spike","status":"`
+    + status
+    + `","mass":4,`
+    + stiffness
+    + `,"rest_points":[[1,2,3],[1,3,3]]}]}`
+    + "\n"
+}
+
+const firm = spike(`"stiffness": 2`)
+const soft = spike(`"stiffness": 0.5`)
 
 // Runs a test's commands on a machine that starts with these files.
 fn with_tool(scene: fn()) {
-  scenarios.run(main, autostart: false, files: [("in", firm_groom)], scene)
+  scenarios.run(main, autostart: false, files: [("firm", firm), ("soft", soft)], scene)
 }
 
-test "a groom is read from a file or from standard input" with scenarios {
+fn refusal(exit_code: u8, message: Str) -> CommandResult {
+  CommandResult { exit_code, stderr: "hair-rest: {message}\n" }
+}
+
+test "a stable groom, from a file or from standard input, exits with 0" with scenarios {
   with_tool(() => {
-    expect run_command("in") == CommandResult { stdout: "1 strand\n" }
-    expect run_command("-", input: firm_groom) == CommandResult { stdout: "1 strand\n" }
+    expect run_command("firm -o a") == CommandResult {}
+    expect run_command("- --out b", input: firm) == CommandResult {}
+    expect read_file("a") == corrected_spike("stable", `"stiffness":2`)
+    expect read_file("b") == read_file("a")
   })
 }
 
-test "bad input exits with 2" with scenarios {
+test "an unstable strand is written with its flag, and exits with 1" with scenarios {
   with_tool(() => {
-    expect run_command("x")
-      == CommandResult { exit_code: 2, stderr: "hair-rest: \"x\": no such file or folder\n" }
-    expect run_command("-", input: firm_groom.replace("50", "-50")) == CommandResult {
-      exit_code: 2,
-      stderr: "hair-rest: \"strands[0].stiffness\": must be more than 0\n",
-    }
+    expect run_command("soft -o a") == CommandResult { exit_code: 1 }
+    expect read_file("a") == corrected_spike("unstable", `"stiffness":0.5`)
+  })
+}
+
+test "the tolerance is an option" with scenarios {
+  with_tool(() => { expect run_command("soft -o a --tolerance 2").exit_code == 0 })
+}
+
+test "options out of range exit with 2" with scenarios {
+  option = each("--nudge 0", "--nudge 180", "--nudge nan", "--tolerance 0", "--tolerance -1")
+  with_tool(() => {
+    expect run_command("firm -o a {option}").exit_code == 2
+    expect read_file("a") is none
+  })
+}
+
+test "bad input exits with 2, and leaves an earlier output alone" with scenarios {
+  with_tool(() => {
+    write_file("a", "earlier")
+    expect run_command("x -o a") == refusal(2, `"x": no such file or folder`)
+    expect run_command("- -o a", input: spike(`"stiffness": -1`))
+      == refusal(2, `"strands[0].stiffness": must be more than 0`)
+    expect read_file("a") == "earlier"
+  })
+}
+
+test "an output file isn't corrected twice" with scenarios {
+  with_tool(() => {
+    expect run_command("firm -o a").exit_code == 0
+    expect run_command("a -o b").exit_code == 2
+  })
+}
+
+test "the sculpted groom is never overwritten" with scenarios {
+  with_tool(() => {
+    expect run_command("firm -o ./firm") == refusal(2, "--out is the sculpted groom itself")
+    expect read_file("firm") == firm
+  })
+}
+
+test "an output that can't be written exits with 3" with scenarios {
+  with_tool(() => {
+    expect run_command("firm -o missing/a") == refusal(3, `"missing/a": no such file or folder`)
+  })
+}
+
+test "whatever fails, the output is the old file or the new one" with scenarios {
+  with_tool(() => {
+    write_file("a", "earlier")
+    check_all_or_nothing("firm -o a")
   })
 }

@@ -19,10 +19,15 @@ expect_text() {
 }
 
 echo '{"strands": []}' > in
-expect_exit 0 "$PROGRAM" in
-expect_text out '0 strands'
+expect_exit 0 "$PROGRAM" in -o rest.json
+expect_text rest.json '"strands":[]'
 
-expect_exit 2 "$PROGRAM" missing
+ln -s in link
+expect_exit 2 "$PROGRAM" in -o link
+expect_exit 2 "$PROGRAM" link -o in
+expect_text in '{"strands": []}'
+
+expect_exit 2 "$PROGRAM" missing -o rest.json
 expect_text err 'no such file or folder'
 
 expect_exit 0 "$PROGRAM" --help
