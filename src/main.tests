@@ -42,7 +42,15 @@ test "a stable groom, from a file or from standard input, exits with 0" with sce
 test "an unstable strand is written with its flag, and exits with 1" with scenarios {
   with_tool(() => {
     expect run_command("soft -o a") == CommandResult { exit_code: 1 }
-    expect read_file("a") == corrected_spike("unstable", `"stiffness":0.5`)
+    expect read_file("a") == corrected_spike("unstable", `"stiffness":0.5,"needed_stiffness":1.11`)
+  })
+}
+
+test "a stiffened strand is written with its new stiffness, and exits with 0" with scenarios {
+  with_tool(() => {
+    input = spike(`"stiffness": 0.5, "max_stiffness": 1.05`)
+    expect run_command("- -o a", input: input) == CommandResult {}
+    expect read_file("a") == corrected_spike("stiffened", `"stiffness":1.05`)
   })
 }
 

@@ -3,8 +3,12 @@ import json { Json }
 import parallel
 import ./groom { Groom, Mass, Point, Stiffness, Strand }
 import ./stability { Conditions, Degrees, Tolerance, stable_rest_points }
+import ./stiffening { stiffen }
 
-pub type Status = stable | unstable
+pub type Status =
+  | stable     // It holds at its own stiffness.
+  | stiffened  // It holds at a higher one, within the artist's limit.
+  | unstable   // It doesn't hold even at that limit, and is left as it was sculpted.
 
 // Its points have another name than a sculpted strand's, so that an output file is refused as an
 // input, and isn't corrected twice.
@@ -13,6 +17,7 @@ pub data CorrectedStrand {
   status: Status,
   mass: Mass,
   stiffness: Stiffness,
+  needed_stiffness: Stiffness? = none,  // a limit at which an unstable strand would hold
   rest_points: List<Point>,
 }
 
@@ -33,7 +38,19 @@ fn correct_strand(strand: Strand, conditions: Conditions) -> CorrectedStrand {
     return CorrectedStrand { ..flagged, status: :stable, rest_points }
   }
 
-  flagged
+  limit = strand.stiffness_limit()
+  if stiffen(strand, strand.stiffness, limit, conditions) is some(hold) {
+    return CorrectedStrand {
+      ..flagged,
+      status: :stiffened,
+      stiffness: hold.stiffness,
+      rest_points: hold.rest_points,
+    }
+  }
+
+  // This is only advice for the artist, so it may look beyond the limit.
+  needed_stiffness = stiffen(strand, limit, F64.max_value(), conditions)?.stiffness
+  CorrectedStrand { ..flagged, needed_stiffness }
 }
 
 pub fn correct(sculpted: Groom, nudge: Degrees, tolerance: Tolerance) -> CorrectedGroom {

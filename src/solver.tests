@@ -1,15 +1,19 @@
-import ./samples { curly, down, sideways, straight, up, usual }
+import ./model
+import ./samples { are_near, curly, down, sideways, straight, up, usual }
 
 test "a strand that holds is given its rest shape" {
-  strand = straight(sideways, 4, 1.0)
+  strand = Strand { ..straight(sideways, 4, 1.0), max_stiffness: 5.0 }
   corrected = correct_strand(strand, usual)
   expect corrected.status == :stable and corrected.stiffness == 1.0
   expect corrected.rest_points[4][1] > 0.1
 }
 
 test "a strand that doesn't hold is flagged, and left as it was sculpted" {
-  strand = straight(each(up, sideways), 4, each(0.05, 1e-6))
-  expect correct_strand(strand, usual) == CorrectedStrand {
+  limit: Stiffness? = each(none, 0.06)
+  strand = Strand { ..straight(each(up, sideways), 4, each(0.05, 1e-6)), max_stiffness: limit }
+  corrected = correct_strand(strand, usual)
+  expect corrected.needed_stiffness is some(needed) and needed > 0.06
+  expect CorrectedStrand { ..corrected, needed_stiffness: none } == CorrectedStrand {
     name: strand.name,
     status: :unstable,
     mass: strand.mass,
@@ -22,4 +26,57 @@ test "each strand is solved by itself, in the groom's gravity" (seeds: [u16; 3])
   strands = seeds.map(seed => curly(seed, 0.1))
   expect correct(Groom { gravity: down, strands }, usual.nudge, usual.tolerance)
     == CorrectedGroom { gravity: down, strands: strands.map(s => correct_strand(s, usual)) }
+}
+
+test "the stiffness that an unstable strand is said to need is enough" (seed: u16) {
+  strand = curly(seed, 1e-4)
+  needed = correct_strand(strand, usual).needed_stiffness else panic("it isn't unstable")
+  corrected = correct_strand(Strand { ..strand, max_stiffness: needed }, usual)
+  expect corrected.status == :stiffened and corrected.stiffness <= needed
+}
+
+test "the plain model holds a stiffened strand in its sculpted shape" {
+  strand = Strand { ..straight(each(sideways, [0.6, 0.8, 0.0]), 6, 1e-3), max_stiffness: 1.0 }
+  corrected = correct_strand(strand, usual)
+  expect corrected.status == :stiffened
+  hung = model.hang(corrected.rest_points, strand.mass_at_each_point(), corrected.stiffness, down)
+  expect are_near(hung, strand.points, 1e-8)
+}
+
+test "no stiffness is advised if none would do" {
+  // This one's weight overflows.
+  strand = Strand { ..straight(sideways, 2, 1.0), mass: 1e308 }
+  corrected = correct_strand(strand, Conditions { ..usual, gravity: [0.0, -1e308, 0.0] })
+  expect corrected.status == :unstable and corrected.needed_stiffness is none
+}
+
+type Magnitude = Int where -323 <= it <= 307
+
+test "numbers of any size give finite points, and a stiffness within the limit" (
+  seed: u16,
+  size: Magnitude,
+  mass: Magnitude,
+  gravity: Magnitude,
+  stiffness: Magnitude,
+  limit: Magnitude,
+) {
+  power = F64.from_decimal(1, size)
+  points = curly(seed, 1.0).points.map(point => groom.point_of(groom.vector_of(point) * power))
+  length = groom.length_of(points)
+  if length == 0.0 or not length.is_finite() { return }  // The reader refuses these.
+  strand = Strand {
+    name: "odd",
+    points,
+    mass: F64.from_decimal(1, mass),
+    stiffness: F64.from_decimal(1, min(stiffness, limit)),
+    max_stiffness: F64.from_decimal(1, max(stiffness, limit)),
+  }
+
+  corrected = correct_strand(strand, Conditions {
+    ..usual,
+    gravity: [0.0, F64.from_decimal(-1, gravity), 0.0],
+  })
+
+  expect corrected.rest_points.all(point => groom.vector_of(point).is_finite())
+  expect strand.stiffness <= corrected.stiffness <= strand.stiffness_limit()
 }
