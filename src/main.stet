@@ -4,6 +4,7 @@ import io
 import json
 import system
 import ./groom { Groom }
+import ./report
 import ./solver { CorrectedGroom }
 import ./stability { Degrees, Tolerance }
 
@@ -46,6 +47,7 @@ fn run(options: Options) -> u8 {
 
   corrected = solver.correct(sculpted, options.nudge, options.tolerance)
   write_groom(options.out.path(), corrected)
+  io.write_stdout(report.list(sculpted, corrected)) catch e { fail Failure.write_failed("{e}") }
   if corrected.strands.any(strand => strand.status is :unstable) { 1 } else { 0 }
 }
 

@@ -32,8 +32,9 @@ fn refusal(exit_code: u8, message: Str) -> CommandResult {
 
 test "a stable groom, from a file or from standard input, exits with 0" with scenarios {
   with_tool(() => {
-    expect run_command("firm -o a") == CommandResult {}
-    expect run_command("- --out b", input: firm) == CommandResult {}
+    stdout = "1 strand: 1 stable, 0 stiffened, 0 unstable\n"
+    expect run_command("firm -o a") == CommandResult { stdout }
+    expect run_command("- --out b", input: firm) == CommandResult { stdout }
     expect read_file("a") == corrected_spike("stable", `"stiffness":2`)
     expect read_file("b") == read_file("a")
   })
@@ -41,7 +42,13 @@ test "a stable groom, from a file or from standard input, exits with 0" with sce
 
 test "an unstable strand is written with its flag, and exits with 1" with scenarios {
   with_tool(() => {
-    expect run_command("soft -o a") == CommandResult { exit_code: 1 }
+    stdout = """
+      index  strand  status    stiffness  limit  needs
+          0  spike   unstable  0.5        0.5    1.11
+      1 strand: 0 stable, 0 stiffened, 1 unstable
+
+      """
+    expect run_command("soft -o a") == CommandResult { exit_code: 1, stdout }
     expect read_file("a") == corrected_spike("unstable", `"stiffness":0.5,"needed_stiffness":1.11`)
   })
 }
@@ -49,7 +56,13 @@ test "an unstable strand is written with its flag, and exits with 1" with scenar
 test "a stiffened strand is written with its new stiffness, and exits with 0" with scenarios {
   with_tool(() => {
     input = spike(`"stiffness": 0.5, "max_stiffness": 1.05`)
-    expect run_command("- -o a", input: input) == CommandResult {}
+    stdout = """
+      index  strand  status     stiffness  limit  needs
+          0  spike   stiffened  0.5        1.05   1.05
+      1 strand: 0 stable, 1 stiffened, 0 unstable
+
+      """
+    expect run_command("- -o a", input: input) == CommandResult { stdout }
     expect read_file("a") == corrected_spike("stiffened", `"stiffness":1.05`)
   })
 }
