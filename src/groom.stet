@@ -14,13 +14,16 @@ pub type Stiffness = F64 where it > 0.0, "must be more than 0"
 pub data Strand {
   name: Text,
   points: List<Point>,  // from the root to the tip
-  mass: Mass,
+  mass: Mass? = none,   // of the whole strand
+  point_masses: List<Mass>? = none,
   stiffness: Stiffness,
   max_stiffness: Stiffness? = none,
 }
   where points.size >= 2, "needs at least two points",
     length_of(points) > 0.0, "has all of its points in one place",
     length_of(points).is_finite(), "is too long to measure",
+    (mass is none) != (point_masses is none), "needs either mass or point_masses, and not both",
+    (point_masses?.size else points.size) == points.size, "needs as many point_masses as points",
     stiffness <= (max_stiffness else stiffness), "has a stiffness above its max_stiffness"
 
 pub data Groom { gravity: Point = [0.0, -9.81, 0.0], strands: List<Strand> }
@@ -53,12 +56,15 @@ pub fn length_of(points: [Point]) -> F64 {
   length
 }
 
-// Spreads the strand's mass evenly along it, with half of each segment's share at either end.
-pub fn Strand.mass_at_each_point(self) -> List<F64> {
+// A whole strand's mass is spread evenly along it, with half of each segment's share at either end.
+pub fn Strand.mass_at_each_point(self) -> List<Mass> {
+  if @point_masses is some(given) { return given }
+
+  total = @mass else panic("a strand without point_masses has a mass")
   length = length_of(@points)
-  var masses = List.filled(@points.size, 0.0)
+  var masses: List<Mass> = List.filled(@points.size, 0.0)
   for i, segment in segments_of(@points) {
-    half = @mass * (segment.length() / length) / 2.0
+    half = total * (segment.length() / length) / 2.0
     masses[i] += half
     masses[i + 1] += half
   }

@@ -54,3 +54,18 @@ test "mass is shared out by length" {
   groom = parse(groom_with(`"mass": 8, "stiffness": 1, ` + points))
   expect groom.strands[0].mass_at_each_point() == [1.0, 4.0, 3.0]
 }
+
+test "each point may have its own mass" {
+  groom = parse(groom_with(`"point_masses": [0, 3], "stiffness": 1, ` + two_points))
+  expect groom.strands[0].mass_at_each_point() == [0.0, 3.0]
+}
+
+test "masses that don't fit the points are refused" {
+  others = `"stiffness": 1, ` + two_points
+  expect refusal_of(each("", `"mass": 1, "point_masses": [1, 1], `) + others)
+    == `"strands[0]": needs either mass or point_masses, and not both`
+  expect refusal_of(each(`"point_masses": [], `, `"point_masses": [1, 1, 1], `) + others)
+    == `"strands[0]": needs as many point_masses as points`
+  expect refusal_of(`"point_masses": [1, -1], ` + others)
+    == `"strands[0].point_masses[1]": can't be negative`
+}

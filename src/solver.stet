@@ -15,7 +15,8 @@ pub type Status =
 pub data CorrectedStrand {
   name: Text,
   status: Status,
-  mass: Mass,
+  mass: Mass? = none,
+  point_masses: List<Mass>? = none,
   stiffness: Stiffness,
   needed_stiffness: Stiffness? = none,  // a limit at which an unstable strand would hold
   rest_points: List<Point>,
@@ -30,6 +31,7 @@ fn correct_strand(strand: Strand, conditions: Conditions) -> CorrectedStrand {
     name: strand.name,
     status: :unstable,
     mass: strand.mass,
+    point_masses: strand.point_masses,
     stiffness: strand.stiffness,
     rest_points: strand.points,
   }

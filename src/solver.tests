@@ -80,3 +80,11 @@ test "numbers of any size give finite points, and a stiffness within the limit" 
   expect corrected.rest_points.all(point => groom.vector_of(point).is_finite())
   expect strand.stiffness <= corrected.stiffness <= strand.stiffness_limit()
 }
+
+test "a bead on a weightless strand is raised by its sag, P L^3 / 3 EI, and its masses are kept" {
+  masses: List<Mass> = List.filled_by(101, i => if i == 100 { 1.0 } else { 0.0 })
+  strand = Strand { ..straight(sideways, 100, 1000.0), mass: none, point_masses: masses }
+  corrected = correct_strand(strand, usual)
+  expect (corrected.rest_points[100][1] * 3000.0).is_near(1.0, 1e-4)
+  expect corrected.mass is none and corrected.point_masses == strand.point_masses
+}
