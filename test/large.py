@@ -1,0 +1,105 @@
+#!/usr/bin/env python3
+"""Runs the built program, $PROGRAM, on a whole head of hair and on one very long chain.
+
+It checks the rules on the files themselves, with physics of its own. Arguments can set the number
+of strands and the chain's number of points.
+"""
+import json
+import math
+import os
+import random
+import subprocess
+import sys
+import time
+
+GRAVITY = [0, -9.81, 0]
+
+
+def add(a, b, scale=1.0):
+    return [x + y * scale for x, y in zip(a, b)]
+
+
+def cross(a, b):
+    return [a[1] * b[2] - a[2] * b[1], a[2] * b[0] - a[0] * b[2], a[0] * b[1] - a[1] * b[0]]
+
+
+def rotate(vector, turn):
+    """Rodrigues' formula, where turn is an axis times an angle."""
+    angle = math.hypot(*turn)
+    if angle == 0:
+        return vector
+    axis = [x / angle for x in turn]
+    across = cross(axis, vector)
+    return add(add(vector, across, math.sin(angle)), cross(axis, across), 1 - math.cos(angle))
+
+
+def guide(name, point_count, rng):
+    """A wavy strand of human hair that leaves a round scalp and curves over, in SI units."""
+    around, height = rng.uniform(0, math.tau), rng.random()
+    radius = math.sqrt(1 - height * height)
+    normal = [radius * math.cos(around), height, radius * math.sin(around)]
+    length, fall, waves = rng.uniform(0.02, 0.3), rng.uniform(0, 8), rng.uniform(0, 30)
+    points = [[0.09 * x for x in normal]]
+    for i in range(point_count - 1):
+        along = i / (point_count - 1)
+        wave = [math.cos(waves * along), 0, math.sin(waves * along)]
+        heading = add(add(normal, [0, -1, 0], fall * along), wave, 0.4)
+        points.append(add(points[-1], heading, length / (point_count - 1) / math.hypot(*heading)))
+    return dict(name=name, points=points, mass=6.5e-6 * length, stiffness=8e-9, max_stiffness=4e-8)
+
+
+def check_balance(strand, corrected):
+    """Bending the rest shape by the sculpted shape's torques has to give the sculpted shape."""
+    points, rest = strand["points"], corrected["rest_points"]
+    lengths = [math.dist(a, b) for a, b in zip(points, points[1:])]
+    shares = [(a + b) / 2 for a, b in zip([0] + lengths, lengths + [0])]
+    mass_per_length = strand["mass"] / sum(lengths)
+    axes, position = [[1, 0, 0], [0, 1, 0], [0, 0, 1]], rest[0]
+    for joint in range(len(lengths)):
+        lever = [0, 0, 0]
+        for i in range(joint + 1, len(points)):
+            lever = add(lever, add(points[i], points[joint], -1), shares[i] * mass_per_length)
+        bend = [x * shares[joint] / corrected["stiffness"] for x in cross(lever, GRAVITY)]
+        axes = [rotate(axis, bend) for axis in axes]
+        for axis, amount in zip(axes, add(rest[joint + 1], rest[joint], -1)):
+            position = add(position, axis, amount)
+        assert math.dist(position, points[joint + 1]) < 1e-12, strand["name"]
+
+
+def solve(strands):
+    with open("groom.json", "w") as file:
+        file.write(json.dumps({"strands": strands}))
+    start = time.monotonic()
+    command = [os.environ["PROGRAM"], "groom.json", "-o", "rest.json"]
+    run = subprocess.run(command, capture_output=True, text=True)
+    assert run.stderr == "", run.stderr
+    print(f"{time.monotonic() - start:.1f} s for {run.stdout.splitlines()[-1]}")
+    with open("rest.json") as file:
+        results = json.load(file)["strands"]
+
+    assert [result["name"] for result in results] == [strand["name"] for strand in strands]
+    for strand, result in zip(strands, results):
+        assert len(result["rest_points"]) == len(strand["points"])
+        assert result["rest_points"][0] == strand["points"][0]
+        assert strand["stiffness"] <= result["stiffness"] <= strand["max_stiffness"]
+        assert (result["stiffness"] > strand["stiffness"]) == (result["status"] == "stiffened")
+
+    listed = [line.split()[1] for line in run.stdout.splitlines()[1:-1]]
+    assert listed == [result["name"] for result in results if result["status"] != "stable"]
+    assert run.returncode == any(result["status"] == "unstable" for result in results)
+    return results
+
+
+strand_count, chain_points = map(int, sys.argv[1:] or [5000, 20000])
+rng = random.Random(1)
+head = [guide(f"guide_{i}", 32, rng) for i in range(strand_count)]
+results = solve(head)
+assert {result["status"] for result in results} == {"stable", "stiffened", "unstable"}
+for strand, result in zip(head[:500], results):
+    if result["status"] != "unstable":
+        check_balance(strand, result)
+
+# An upright column of unit weight and length stands at a stiffness of 1 / 7.837.
+column = [[0, i / (chain_points - 1), 0] for i in range(chain_points)]
+[result] = solve([dict(name="column", points=column, mass=1 / 9.81, stiffness=0.01, max_stiffness=1)])
+assert 1.1 <= result["stiffness"] * 7.837 <= 1.14, result["stiffness"]
