@@ -26,7 +26,47 @@ pub data CorrectedGroom { gravity: Point, strands: List<CorrectedStrand> }
 
 pub CorrectedGroom is Json
 
+// A strand keeps its name, its number of points and its root.
+spec fn is_same_strand(sculpted: Strand, corrected: CorrectedStrand) -> Bool {
+  corrected.name == sculpted.name
+    and corrected.rest_points.size == sculpted.points.size
+    and identical(corrected.rest_points[0], sculpted.points[0])
+}
+
+// Stiffness is never lowered, or raised beyond the artist's limit.
+spec fn is_within_limit(sculpted: Strand, corrected: CorrectedStrand) -> Bool {
+  match sculpted.max_stiffness {
+    some(limit) => sculpted.stiffness <= corrected.stiffness <= limit
+    none => corrected.stiffness == sculpted.stiffness
+  }
+}
+
+// A strand that isn't flagged passed the stability test with just the points and the stiffness that
+// it's given. One is stiffened only if it fails as it is, and flagged only if it fails at its
+// limit.
+spec fn has_true_status(
+  sculpted: Strand,
+  corrected: CorrectedStrand,
+  conditions: Conditions,
+) -> Bool {
+  passes =
+    identical(stable_rest_points(sculpted, corrected.stiffness, conditions), corrected.rest_points)
+  needs_stiffening = stable_rest_points(sculpted, sculpted.stiffness, conditions) is none
+  limit = sculpted.max_stiffness else sculpted.stiffness
+  match corrected.status {
+    :stable => passes and corrected.stiffness == sculpted.stiffness
+    :stiffened => passes and needs_stiffening
+    :unstable => needs_stiffening
+      and stable_rest_points(sculpted, limit, conditions) is none
+      and corrected.stiffness == sculpted.stiffness
+      and identical(corrected.rest_points, sculpted.points)
+  }
+}
+
 fn correct_strand(strand: Strand, conditions: Conditions) -> CorrectedStrand {
+  claim is_same_strand(strand, result), is_within_limit(strand, result)
+  claim has_true_status(strand, result, conditions)
+
   flagged = CorrectedStrand {
     name: strand.name,
     status: :unstable,
@@ -56,12 +96,16 @@ fn correct_strand(strand: Strand, conditions: Conditions) -> CorrectedStrand {
 }
 
 pub fn correct(sculpted: Groom, nudge: Degrees, tolerance: Tolerance) -> CorrectedGroom {
-  // Every strand keeps its name, its place, its number of points and its root.
+  // Every strand keeps its place in the order, and each of the rules above holds for it.
   claim result.strands.size == sculpted.strands.size
   claim every i, strand in sculpted.strands {
-    result.strands[i].name == strand.name
-      and result.strands[i].rest_points.size == strand.points.size
-      and identical(result.strands[i].rest_points[0], strand.points[0])
+    is_same_strand(strand, result.strands[i])
+      and is_within_limit(strand, result.strands[i])
+      and has_true_status(strand, result.strands[i], Conditions {
+        gravity: sculpted.gravity,
+        nudge,
+        tolerance,
+      })
   }
 
   conditions = Conditions { gravity: sculpted.gravity, nudge, tolerance }

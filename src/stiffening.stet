@@ -11,6 +11,9 @@ const headroom = 1.1
 pub data Hold { stiffness: Stiffness, rest_points: List<Point> }
 
 fn hold_at(strand: Strand, stiffness: Stiffness, conditions: Conditions) -> Hold? {
+  claim identical(result?.rest_points, stable_rest_points(strand, stiffness, conditions))
+  claim if result is some(hold) { identical(hold.stiffness, stiffness) }
+
   Hold { stiffness, rest_points: try stable_rest_points(strand, stiffness, conditions) }
 }
 
@@ -44,6 +47,9 @@ pub fn stiffen(
 
   var soft = too_soft, firm = try hold_at(strand, ceiling, conditions)
   while firm.stiffness > soft * precision {
+    invariant too_soft <= soft and too_soft <= firm.stiffness <= ceiling
+    invariant identical(stable_rest_points(strand, firm.stiffness, conditions), firm.rest_points)
+
     middle = soft.sqrt() * firm.stiffness.sqrt()
     if not (soft < middle < firm.stiffness) { break }  // The tiniest floats are over 2% apart.
     if hold_at(strand, middle, conditions) is some(hold) { firm = hold } else { soft = middle }
