@@ -1,4 +1,5 @@
 // These tests run the real main on a simulated machine.
+import tasks
 import server/scenarios { CommandResult, check_all_or_nothing, read_file, run_command, write_file }
 
 // One upright segment, which stands if its stiffness is over a quarter of its weight.
@@ -71,6 +72,18 @@ test "the tolerance is an option" with scenarios {
   with_tool(() => { expect run_command("soft -o a --tolerance 2").exit_code == 0 })
 }
 
+test "a lock that survives a small nudge can be flipped by a large one" with scenarios {
+  input = """
+    \{"strands": [\{"name": "arch", "mass": 1.0644e-6, "stiffness": 8e-9, "points": [
+      [0.01, 0.09, 0.01], [0.02, 0.11, 0.01], [0.04, 0.12, 0.03], [0.04, 0.1, 0.05],
+      [0.03, 0.08, 0.05], [0.03, 0.06, 0.05], [0.03, 0.03, 0.05], [0.03, 0.01, 0.05]]}]}
+    """
+  with_tool(() => {
+    expect run_command("- -o a", input: input).exit_code == 0
+    expect run_command("- -o a --nudge 170", input: input).exit_code == 1
+  })
+}
+
 test "options out of range exit with 2" with scenarios {
   option = each("--nudge 0", "--nudge 180", "--nudge nan", "--tolerance 0", "--tolerance -1")
   with_tool(() => {
@@ -114,4 +127,17 @@ test "whatever fails, the output is the old file or the new one" with scenarios 
     write_file("a", "earlier")
     check_all_or_nothing("firm -o a")
   })
+}
+
+// Changes one byte of a valid input, or truncates the input there.
+test "damaged input is refused or solved, and doesn't hang" (position: u16, new_byte: u8?) {
+  var input = copy spike(`"stiffness": 0.5e-1, "max_stiffness": 1.5e1`).bytes
+  index = Int(position) % input.size
+  if new_byte is some(byte) { input[index] = byte } else { input.truncate(index) }
+  sculpted = groom.parse(input) catch _ { return }
+  count = tasks.isolated(
+    limits: tasks.Limits { cpu: :total(1s), memory: 1 << 28 },
+    () => solver.correct(sculpted, 5.0, 0.001).strands.size,
+  )
+  expect count == sculpted.strands.size
 }
