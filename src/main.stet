@@ -26,8 +26,28 @@ Options is cli.Cli {
 // The ways that a run can fail. Each one holds the message for the user.
 type Failure = bad_input(Text) | write_failed(Text)
 
-fn read_groom(file: cli.FileOrDash) -> Groom {
-  groom.parse(io.reader_or_stdin(file.path()).read_all()) catch e { fail Failure.bad_input("{e}") }
+fn refuse_to_overwrite(input: io.Stat?, out: Path) {
+  output = io.stat(out) catch e { fail Failure.write_failed("{e}") }
+  if input is some(sculpted) and output is some(target) and sculpted.is_same_file(target) {
+    fail Failure.bad_input("--out is the sculpted groom itself")
+  }
+}
+
+// Reads the input, unless it's the file that the output would replace.
+fn read_input(path: Path?, out: Path) -> List<u8> {
+  if path is some(named) {
+    refuse_to_overwrite(io.stat(named), out)
+    return io.reader(named).read_all()
+  }
+
+  redirected = io.open_stdin() else return io.read_stdin()
+  refuse_to_overwrite(redirected.stat(), out)
+  redirected.read_all()
+}
+
+fn read_groom(path: Path?, out: Path) -> Groom {
+  source = read_input(path, out) catch io.Error(e) { fail Failure.bad_input("{e}") }
+  groom.parse(source) catch e { fail Failure.bad_input("{e}") }
 }
 
 fn write_groom(path: Path, corrected: CorrectedGroom) {
@@ -36,15 +56,8 @@ fn write_groom(path: Path, corrected: CorrectedGroom) {
   }
 }
 
-fn would_overwrite_input(options: Options) -> Bool {
-  input = options.groom.path() else return false
-  io.is_same_file(input, options.out.path()) catch e { fail Failure.write_failed("{e}") }
-}
-
 fn run(options: Options) -> u8 {
-  sculpted = read_groom(options.groom)
-  if would_overwrite_input(options) { fail Failure.bad_input("--out is the sculpted groom itself") }
-
+  sculpted = read_groom(options.groom.path(), options.out.path())
   corrected = solver.correct(sculpted, options.nudge, options.tolerance)
   write_groom(options.out.path(), corrected)
   io.write_stdout(report.list(sculpted, corrected)) catch e { fail Failure.write_failed("{e}") }

@@ -25,6 +25,8 @@ expect_text rest.json '"strands":[]'
 ln -s in link
 expect_exit 2 "$PROGRAM" in -o link
 expect_exit 2 "$PROGRAM" link -o in
+expect_exit 2 "$PROGRAM" - -o in < in
+expect_exit 0 "$PROGRAM" - -o rest.json < in
 expect_text in '{"strands": []}'
 
 expect_exit 2 "$PROGRAM" missing -o rest.json
