@@ -18,3 +18,16 @@
 5. Gravity pulls every other strand into the sculpted shape, and no segment changes its length.
 6. A strand is stiffened only if it needs to be, and each one that needs it is listed.
 7. The sculpted file is never overwritten, and the output file is never left half written.
+
+## Other rules
+- A stiffened strand gets the least stiffness that holds, found to within 2%, plus 10% of headroom,
+  rounded up to three digits. The artist's limit comes before the headroom.
+- A strand also fails the stability test if gravity would bend one of its joints by half a turn, or
+  if it hasn't come to rest after 1,000 steps.
+- If no stiffness at all would hold a strand, as when its weight overflows, it has no
+  `needed_stiffness`, and the list says `unknown`.
+- Strands may share a name. The list's index, which counts from 0, tells them apart.
+- Points may be repeated, but a strand with all of its points in one place is refused.
+- A stiffness that's already above its `max_stiffness` is refused, and so is an unknown field. An
+  output file is therefore refused as an input, and can't be corrected twice.
+- One bad strand refuses the whole file, and nothing is written.
