@@ -48,6 +48,8 @@ pub fn stiffen(
   var soft = too_soft, firm = try hold_at(strand, ceiling, conditions)
   while firm.stiffness > soft * precision {
     invariant too_soft <= soft and too_soft <= firm.stiffness <= ceiling
+
+    // `firm` has always passed the test, so the answer holds even if a firmer strand might not.
     invariant identical(stable_rest_points(strand, firm.stiffness, conditions), firm.rest_points)
 
     middle = soft.sqrt() * firm.stiffness.sqrt()
