@@ -51,13 +51,14 @@ given, the `rest_points` and the `stiffness` to simulate with, and a `status`:
 A strand is a chain of rigid segments with its mass at the points. At each joint, and at the scalp,
 a spring resists bending and twisting alike, with a torque per radian of EI over the mean length of
 the two segments that it joins (the scalp's counts as 0). The scalp holds the first segment's *rest*
-direction, so start a simulation in the sculpted shape, with the rest shape as its target.
+direction, so gravity bends that segment too.
 
 Summing torques backward from the tip gives each joint's bend under gravity, and undoing those bends
 gives the rest shape. The stability test then bends the sculpted strand in four directions in turn,
-and each time lets it sink slowly to rest. Every point has to come back within the tolerance.
+and each time lets it sink slowly until it stops. It also lets it go from its rest shape. Each time,
+every point has to settle within the tolerance of its sculpted place.
 
-On four cores, 5,000 strands of 32 points take about 2 seconds, and 100,000 take under a minute.
+On four cores, 5,000 strands of 32 points take about 3 seconds, and 100,000 about a minute.
 Time grows in step with the points, except that rounding slows a single strand of over 60,000.
 
 ## What's proved and what's tested
@@ -75,7 +76,8 @@ rest points and stiffness that it's given. It's proved that none gets past witho
 **Only tested:**
 - The physics, and so the stability test itself. It's compared with a plain simulation, and with the
   textbook answers for a cantilever's sag, a column that buckles under its own weight and a beam
-  that rolls over sideways. Four nudges can't show that a strand would survive every larger push.
+  that rolls over sideways. It can't show that a strand would survive every larger push, or the
+  swing of a real fall.
 - That segments keep their lengths, and that a stiffened strand gets little more than it needs.
 - Reading and writing the files, the list and the exit codes. That includes never overwriting the
   input, and leaving the old output or the new one after a crash.

@@ -74,9 +74,8 @@ test "the tolerance is an option" with scenarios {
 
 test "a lock that survives a small nudge can be flipped by a large one" with scenarios {
   input = """
-    \{"strands": [\{"name": "arch", "mass": 1.0644e-6, "stiffness": 8e-9, "points": [
-      [0.01, 0.09, 0.01], [0.02, 0.11, 0.01], [0.04, 0.12, 0.03], [0.04, 0.1, 0.05],
-      [0.03, 0.08, 0.05], [0.03, 0.06, 0.05], [0.03, 0.03, 0.05], [0.03, 0.01, 0.05]]}]}
+    \{"strands": [\{"name": "lock", "mass": 8.6e-7, "stiffness": 8e-9, "points": [
+      [0.073, 0.051, -0.013], [0.113, 0.07, -0.017], [0.147, 0.043, -0.011], [0.16, 0.001, -0.007]]}]}
     """
   with_tool(() => {
     expect run_command("- -o a", input: input).exit_code == 0

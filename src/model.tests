@@ -10,7 +10,9 @@ pub fn hang(rest_points: [Point], masses: [F64], stiffness: F64, gravity: Point)
   rest = rest_points.map(point => vec3(point[0], point[1], point[2]))
   pull = vec3(gravity[0], gravity[1], gravity[2])
   var points = copy rest, bends = List.filled(rest.size - 1, Vec3<F64>.zero())
-  for _ in 0..5000 {
+
+  // A strand that's close to toppling takes very many rounds.
+  for _ in 0..2_000_000 {
     var is_still = true
     for joint in 0..bends.size {
       var torque = Vec3<F64>.zero()
@@ -22,7 +24,7 @@ pub fn hang(rest_points: [Point], masses: [F64], stiffness: F64, gravity: Point)
       after = (rest[joint + 1] - rest[joint]).length()
       change = torque * ((before + after) / 2.0 / stiffness) - bends[joint]
       bends[joint] += change * 0.2
-      if not (change.length() < 1e-11) { is_still = false }
+      if not (change.length() < 1e-13) { is_still = false }
     }
 
     if is_still { return points.map(point => [point.x, point.y, point.z]) }

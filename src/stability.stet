@@ -1,5 +1,7 @@
-// The stability test: nudge the sculpted strand, let it go, and see whether it comes back.
+// The stability test: let the strand go from nudged poses and from its rest shape, and see whether
+// it settles in the sculpted shape each time.
 import vectors { vec3 }
+import extra/space { Quat }
 import ./groom { Point, Stiffness, Strand, Vector }
 import ./pose { Pose }
 import ./rest { RestShape }
@@ -46,19 +48,24 @@ fn drift(strand: Strand, points: [Point]) -> F64 {
   farthest / groom.length_of(strand.points)
 }
 
-fn is_stable(
-  strand: Strand,
-  shape: RestShape,
-  stiffness: Stiffness,
-  conditions: Conditions,
-) -> Bool {
-  // The rod is built from the rest points as they'll be written, so that their rounding is tested.
-  rod = Rod(strand, shape.points, stiffness, conditions.gravity)
+fn settles_in_place(strand: Strand, rod: Rod, start: Pose, tolerance: Tolerance) -> Bool {
+  settled = settle.settle(rod, start) else return false
+  drift(strand, pose.points_of(rod, settled, strand.points[0])) <= tolerance
+}
+
+fn survives_nudges(strand: Strand, rod: Rod, sculpted: Pose, conditions: Conditions) -> Bool {
   nudge_axes.all(axis => {
-    start = nudged(rod, shape.sculpted_pose, axis, conditions.nudge)
-    settled = settle.settle(rod, start) else return false
-    drift(strand, pose.points_of(rod, settled, shape.points[0])) <= conditions.tolerance
+    start = nudged(rod, sculpted, axis, conditions.nudge)
+    settles_in_place(strand, rod, start, conditions.tolerance)
   })
+}
+
+// A strand can survive every nudge, and yet fall another way when gravity is first switched on.
+fn falls_into_place(strand: Strand, rod: Rod, tolerance: Tolerance) -> Bool {
+  at_rest = List.filled(rod.segments.size, Quat<F64>.identity())
+
+  // Without a slight tilt, an upright strand would stay balanced on end, and never settle.
+  settles_in_place(strand, rod, nudged(rod, at_rest, nudge_axes[0], 0.01), tolerance)
 }
 
 // Returns the strand's rest points at this stiffness, if it has any and they pass the test.
@@ -72,5 +79,10 @@ pub fn stable_rest_points(
   }
 
   shape = try rest.rest_shape(strand, stiffness, conditions.gravity)
-  if is_stable(strand, shape, stiffness, conditions) { shape.points } else { none }
+
+  // The rod is built from the rest points as they'll be written, so that their rounding is tested.
+  rod = Rod(strand, shape.points, stiffness, conditions.gravity)
+  if not survives_nudges(strand, rod, shape.sculpted_pose, conditions) { return none }
+  if not falls_into_place(strand, rod, conditions.tolerance) { return none }
+  shape.points
 }

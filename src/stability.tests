@@ -80,3 +80,36 @@ test "a leaning segment topples if its spring is weaker than gravity's pull away
   // The spring is 0.3 / 0.73 = 0.41, and the pull is 0.5 * 1.32 = 0.66.
   expect not holds(straight([0.57, 1.32, -0.28], 1, 0.3))
 }
+
+test "a strand within 0.1% of toppling still hangs in the sculpted shape" {
+  strand = curly(9474, 0.3)
+  points = stable_rest_points(strand, strand.stiffness, usual) else panic("it's unstable")
+  hung = model.hang(points, strand.mass_at_each_point(), strand.stiffness, down)
+  expect are_near(hung, strand.points, 1e-9)
+  expect not holds(curly(9474, 0.2997))
+}
+
+const arch = Strand {
+  name: "arch",
+  points: [
+    [0.01, 0.09, 0.01],
+    [0.02, 0.11, 0.01],
+    [0.04, 0.12, 0.03],
+    [0.04, 0.1, 0.05],
+    [0.03, 0.08, 0.05],
+    [0.03, 0.06, 0.05],
+    [0.03, 0.03, 0.05],
+    [0.03, 0.01, 0.05],
+  ],
+  mass: 1.0644e-6 * 9.81,
+  stiffness: 8e-9,
+}
+
+test "a strand that survives nudges, but falls elsewhere from its rest shape, doesn't hold" {
+  strand = each(arch, curly(33604, 0.3))
+  shape = rest.rest_shape(strand, strand.stiffness, down) else panic("it has no rest shape")
+  rod = Rod(strand, shape.points, strand.stiffness, down)
+  hung = model.hang(shape.points, strand.mass_at_each_point(), strand.stiffness, down)
+  expect survives_nudges(strand, rod, shape.sculpted_pose, usual) and drift(strand, hung) > 0.1
+  expect not holds(strand)
+}
