@@ -72,6 +72,37 @@ test "the tolerance is an option" with scenarios {
   with_tool(() => { expect run_command("soft -o a --tolerance 2").exit_code == 0 })
 }
 
+test "by default, a point may settle a thousandth of the strand's length away" with scenarios {
+  // A spike with stiffness k leans until k * angle = sin(angle): here by 0.00097 and by 0.00104.
+  with_tool(() => {
+    expect run_command("- -o a", input: spike(`"stiffness": 0.999999843`)).exit_code == 0
+    expect run_command("- -o a", input: spike(`"stiffness": 0.99999982`)).exit_code == 1
+  })
+}
+
+test "by default, the nudge is 5 degrees" with scenarios {
+  // This one sits in so shallow a valley that a little more stiffness buys another degree.
+  input = """
+    \{"gravity": [0, -1, 0], "strands": [\{"name": "hook", "mass": 1, "stiffness": STIFFNESS,
+      "points": [[0, 0, 0], [0.3, -0.3, -0.6], [-0.2, -0.7, -0.4], [-0.2, -0.3, 0.5]]}]}
+    """
+  (softer, firmer) = (input.replace("STIFFNESS", "0.25805"), input.replace("STIFFNESS", "0.25825"))
+  with_tool(() => {
+    expect run_command("- -o a --nudge 4.5", input: softer).exit_code == 0
+    expect run_command("- -o a", input: softer).exit_code == 1
+    expect run_command("- -o a", input: firmer).exit_code == 0
+    expect run_command("- -o a --nudge 5.5", input: firmer).exit_code == 1
+  })
+}
+
+test "the help gives the defaults that README.md does" with scenarios {
+  with_tool(() => {
+    help = run_command("--help").stdout
+    expect help.contains("turns each tip (5 by default)")
+    expect help.contains("in strand lengths (0.001 by default)")
+  })
+}
+
 test "a lock that survives a small nudge can be flipped by a large one" with scenarios {
   input = """
     \{"strands": [\{"name": "lock", "mass": 8.6e-7, "stiffness": 8e-9, "points": [

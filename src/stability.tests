@@ -44,6 +44,20 @@ test "the tolerance says how far is away" {
   expect holds(leaning, Conditions { ..usual, tolerance: 0.3 })
 }
 
+test "the tolerance is in strand lengths, for a strand of any length" {
+  length = each(1e-6, 0.05, 1.0, 300.0)
+  leaning = straight([0.0, length, 0.0], 20, length * length / 7.9)
+  expect not holds(leaning, Conditions { ..usual, tolerance: 0.1 })
+  expect holds(leaning, Conditions { ..usual, tolerance: 0.3 })
+}
+
+test "a strand that never comes to rest doesn't hold, however wide the tolerance is" {
+  // This nudge rounds to nothing, so it leaves the strand balanced on end.
+  toppling = straight(up, 4, 0.01)
+  expect not holds(toppling, Conditions { ..usual, nudge: 5e-324, tolerance: 10.0 })
+  expect holds(toppling, Conditions { ..usual, tolerance: 10.0 })
+}
+
 test "one point that drifts is enough, even if the tip doesn't" {
   strand = straight([4.0, 0.0, 0.0], 2, 1.0)
   expect drift(strand, [[0.0, 0.0, 0.0], [2.0, 0.0, 1.0], [4.0, 0.0, 0.0]]) == 0.25
