@@ -17,6 +17,8 @@ pub fn turned(pose: Pose, turns: [Vector]) -> Pose {
 
 // Returns where the rod's points are in the scene.
 pub fn points_of(rest: Rod, pose: Pose, root: Point) -> List<Point> {
+  claim result.size == rest.segments.size + 1
+
   var points: List<Point> = [root], position = groom.vector_of(root)
   for i, segment in rest.segments {
     position += pose[i].rotate(segment.span) * rest.length

@@ -2,7 +2,9 @@
 import json { Json }
 import parallel
 import ./groom { Groom, Mass, Point, Stiffness, Strand }
-import ./stability { Conditions, Degrees, Tolerance, stable_rest_points }
+import ./stability {
+  Conditions, Degrees, Tolerance, holds_its_shape, is_too_soft, stable_rest_points,
+}
 import ./stiffening { stiffen }
 
 pub type Status =
@@ -63,9 +65,34 @@ spec fn has_true_status(
   }
 }
 
+// The harm, stated without the test that the solver calls. A strand that settles away from the
+// sculpted shape as it's written, or that never settles, is flagged.
+spec fn is_flagged_unless_it_holds(
+  sculpted: Strand,
+  corrected: CorrectedStrand,
+  conditions: Conditions,
+) -> Bool {
+  corrected.status is :unstable
+    or holds_its_shape(sculpted, corrected.rest_points, corrected.stiffness, conditions)
+}
+
+// The opposite harm. No strand is stiffened or flagged that would hold as it is, and none is
+// flagged that would hold at its limit.
+spec fn is_no_false_alarm(
+  sculpted: Strand,
+  corrected: CorrectedStrand,
+  conditions: Conditions,
+) -> Bool {
+  limit = sculpted.max_stiffness else sculpted.stiffness
+  (corrected.status is :stable or is_too_soft(sculpted, sculpted.stiffness, conditions))
+    and (corrected.status is not :unstable or is_too_soft(sculpted, limit, conditions))
+}
+
 fn correct_strand(strand: Strand, conditions: Conditions) -> CorrectedStrand {
   claim is_same_strand(strand, result), is_within_limit(strand, result)
   claim has_true_status(strand, result, conditions)
+  claim is_flagged_unless_it_holds(strand, result, conditions)
+  claim is_no_false_alarm(strand, result, conditions)
 
   flagged = CorrectedStrand {
     name: strand.name,
@@ -96,16 +123,20 @@ fn correct_strand(strand: Strand, conditions: Conditions) -> CorrectedStrand {
 }
 
 pub fn correct(sculpted: Groom, nudge: Degrees, tolerance: Tolerance) -> CorrectedGroom {
+  spec asked = Conditions { gravity: sculpted.gravity, nudge, tolerance }
+
   // Every strand keeps its place in the order, and each of the rules above holds for it.
   claim result.strands.size == sculpted.strands.size
   claim every i, strand in sculpted.strands {
     is_same_strand(strand, result.strands[i])
       and is_within_limit(strand, result.strands[i])
-      and has_true_status(strand, result.strands[i], Conditions {
-        gravity: sculpted.gravity,
-        nudge,
-        tolerance,
-      })
+      and has_true_status(strand, result.strands[i], asked)
+  }
+
+  // A strand that settles away from the sculpted shape is flagged, and there are no false alarms.
+  claim every i, strand in sculpted.strands {
+    is_flagged_unless_it_holds(strand, result.strands[i], asked)
+      and is_no_false_alarm(strand, result.strands[i], asked)
   }
 
   conditions = Conditions { gravity: sculpted.gravity, nudge, tolerance }

@@ -26,6 +26,58 @@ const nudge_axes: [Vector; 4] = [
   vec3(-1.0, -1.0, 1.0),
 ]
 
+// Every point is within the tolerance of its sculpted place, measured in strand lengths.
+pub spec fn is_in_place(strand: Strand, points: [Point], tolerance: F64) -> Bool {
+  points.size == strand.points.size and every i, sculpted in strand.points {
+    groom.distance(points[i], sculpted) / groom.chain_length(strand.points) <= tolerance
+  }
+}
+
+// Let go from `start`, the rod does come to rest, and is then in place.
+spec fn comes_back(strand: Strand, rod: Rod, start: Pose, tolerance: F64) -> Bool {
+  settle.settle(rod, start) is some(settled)
+    and is_in_place(strand, pose.points_of(rod, settled, strand.points[0]), tolerance)
+}
+
+spec fn comes_back_from_nudge(
+  strand: Strand,
+  rod: Rod,
+  sculpted: Pose,
+  axis: Vector,
+  conditions: Conditions,
+) -> Bool {
+  comes_back(strand, rod, nudged(rod, sculpted, axis, conditions.nudge), conditions.tolerance)
+}
+
+// What passing the test means. The rod with these rest points and this stiffness comes back from a
+// nudge in each of four directions, and from its rest shape.
+// - `rest_shape`, `Rod`, `nudged`, `settle` and `points_of` are the physics, which is only tested.
+pub spec fn holds_its_shape(
+  strand: Strand,
+  rest_points: [Point],
+  stiffness: Stiffness,
+  conditions: Conditions,
+) -> Bool {
+  opaque
+
+  shape = rest.rest_shape(strand, stiffness, conditions.gravity) else return false
+  if rest_points.size != strand.points.size { return false }
+  rod = Rod(strand, rest_points, stiffness, conditions.gravity)
+  comes_back_from_nudge(strand, rod, shape.sculpted_pose, vec3(1.0, 1.0, 1.0), conditions)
+    and comes_back_from_nudge(strand, rod, shape.sculpted_pose, vec3(1.0, -1.0, -1.0), conditions)
+    and comes_back_from_nudge(strand, rod, shape.sculpted_pose, vec3(-1.0, 1.0, -1.0), conditions)
+    and comes_back_from_nudge(strand, rod, shape.sculpted_pose, vec3(-1.0, -1.0, 1.0), conditions)
+    and comes_back(strand, rod, released(rod), conditions.tolerance)
+}
+
+// At this stiffness the strand has no rest shape, or has one that doesn't hold.
+pub spec fn is_too_soft(strand: Strand, stiffness: Stiffness, conditions: Conditions) -> Bool {
+  opaque
+
+  shape = rest.rest_shape(strand, stiffness, conditions.gravity) else return true
+  not holds_its_shape(strand, shape.points, stiffness, conditions)
+}
+
 // Bends a pose about the axis, evenly from the root to the tip.
 fn nudged(rod: Rod, start: Pose, axis: Vector, nudge: Degrees) -> Pose {
   turn_at_tip = axis * (nudge.to_radians() / axis.length())
@@ -38,17 +90,39 @@ fn nudged(rod: Rod, start: Pose, axis: Vector, nudge: Degrees) -> Pose {
   pose.turned(start, turns)
 }
 
+// The rest shape, as it's let go. Without a slight tilt, an upright strand would stay balanced on
+// end, and never settle.
+fn released(rod: Rod) -> Pose {
+  nudged(rod, List.filled(rod.segments.size, Quat<F64>.identity()), nudge_axes[0], 0.01)
+}
+
 // The farthest that any point is from its sculpted place, over the strand's length.
 fn drift(strand: Strand, points: [Point]) -> F64 {
-  var farthest = 0.0
-  for i, sculpted in strand.points {
-    farthest = max(farthest, (groom.vector_of(points[i]) - groom.vector_of(sculpted)).length())
+  require points.size == strand.points.size
+
+  claim every tolerance: Tolerance {
+    (result <= tolerance) == is_in_place(strand, points, tolerance)
   }
 
-  farthest / groom.length_of(strand.points)
+  length = groom.length_of(strand.points)
+  var farthest = 0.0
+  for i, sculpted in strand.points {
+    invariant every tolerance: Tolerance {
+      (farthest <= tolerance) == every j in 0..i {
+        groom.distance(points[j], strand.points[j]) / length <= tolerance
+      }
+    }
+
+    offset = groom.vector_of(points[i]) - groom.vector_of(sculpted)
+    farthest = max(farthest, offset.length() / length)
+  }
+
+  farthest
 }
 
 fn settles_in_place(strand: Strand, rod: Rod, start: Pose, tolerance: Tolerance) -> Bool {
+  claim result == comes_back(strand, rod, start, tolerance)
+
   settled = settle.settle(rod, start) else return false
   drift(strand, pose.points_of(rod, settled, strand.points[0])) <= tolerance
 }
@@ -62,10 +136,7 @@ fn survives_nudges(strand: Strand, rod: Rod, sculpted: Pose, conditions: Conditi
 
 // A strand can survive every nudge, and yet fall another way when gravity is first switched on.
 fn falls_into_place(strand: Strand, rod: Rod, tolerance: Tolerance) -> Bool {
-  at_rest = List.filled(rod.segments.size, Quat<F64>.identity())
-
-  // Without a slight tilt, an upright strand would stay balanced on end, and never settle.
-  settles_in_place(strand, rod, nudged(rod, at_rest, nudge_axes[0], 0.01), tolerance)
+  settles_in_place(strand, rod, released(rod), tolerance)
 }
 
 // Returns the strand's rest points at this stiffness, if it has any and they pass the test.
@@ -77,6 +148,9 @@ pub fn stable_rest_points(
   claim if result is some(points) {
     points.size == strand.points.size and identical(points[0], strand.points[0])
   }
+
+  claim if result is some(points) { holds_its_shape(strand, points, stiffness, conditions) }
+  claim if result is none { is_too_soft(strand, stiffness, conditions) }
 
   shape = try rest.rest_shape(strand, stiffness, conditions.gravity)
 

@@ -76,6 +76,12 @@ test "a nudge turns the tip by its angle, and the rest in proportion" {
   )
 }
 
+test "a strand is let go within a hundredth of a degree of its rest shape" (seed: u16) {
+  strand = curly(seed, 1.0)
+  rod = Rod(strand, strand.points, 1.0, down)
+  expect drift(strand, pose.points_of(rod, released(rod), strand.points[0])) < 0.000175
+}
+
 test "repeated points don't change the verdict" {
   load = each(4.0, 20.0)
   strand = straight(each(up, sideways), 2, 1.0 / load)
