@@ -28,11 +28,13 @@ pub data CorrectedGroom { gravity: Point, strands: List<CorrectedStrand> }
 
 pub CorrectedGroom is Json
 
-// A strand keeps its name, its number of points and its root.
+// A strand keeps its name, its number of points, its root and its masses.
 spec fn is_same_strand(sculpted: Strand, corrected: CorrectedStrand) -> Bool {
   corrected.name == sculpted.name
     and corrected.rest_points.size == sculpted.points.size
     and identical(corrected.rest_points[0], sculpted.points[0])
+    and identical(corrected.mass, sculpted.mass)
+    and identical(corrected.point_masses, sculpted.point_masses)
 }
 
 // Stiffness is never lowered, or raised beyond the artist's limit.
@@ -57,7 +59,7 @@ spec fn has_true_status(
   limit = sculpted.max_stiffness else sculpted.stiffness
   match corrected.status {
     :stable => passes and corrected.stiffness == sculpted.stiffness
-    :stiffened => passes and needs_stiffening
+    :stiffened => passes and needs_stiffening and corrected.stiffness > sculpted.stiffness
     :unstable => needs_stiffening
       and stable_rest_points(sculpted, limit, conditions) is none
       and corrected.stiffness == sculpted.stiffness
@@ -88,11 +90,27 @@ spec fn is_no_false_alarm(
     and (corrected.status is not :unstable or is_too_soft(sculpted, limit, conditions))
 }
 
+// Only a flagged strand is given a needed stiffness, and it does pass the test at that one. It goes
+// without only if it fails at the highest stiffness that there is.
+spec fn has_true_advice(
+  sculpted: Strand,
+  corrected: CorrectedStrand,
+  conditions: Conditions,
+) -> Bool {
+  match corrected.needed_stiffness {
+    some(needed) => corrected.status is :unstable
+      and needed > (sculpted.max_stiffness else sculpted.stiffness)
+      and stable_rest_points(sculpted, needed, conditions) is not none
+    none => corrected.status is not :unstable or is_too_soft(sculpted, F64.max_value(), conditions)
+  }
+}
+
 fn correct_strand(strand: Strand, conditions: Conditions) -> CorrectedStrand {
   claim is_same_strand(strand, result), is_within_limit(strand, result)
   claim has_true_status(strand, result, conditions)
   claim is_flagged_unless_it_holds(strand, result, conditions)
   claim is_no_false_alarm(strand, result, conditions)
+  claim has_true_advice(strand, result, conditions)
 
   flagged = CorrectedStrand {
     name: strand.name,
@@ -125,12 +143,16 @@ fn correct_strand(strand: Strand, conditions: Conditions) -> CorrectedStrand {
 pub fn correct(sculpted: Groom, nudge: Degrees, tolerance: Tolerance) -> CorrectedGroom {
   spec asked = Conditions { gravity: sculpted.gravity, nudge, tolerance }
 
+  // The groom keeps its gravity.
+  claim identical(result.gravity, sculpted.gravity)
+
   // Every strand keeps its place in the order, and each of the rules above holds for it.
   claim result.strands.size == sculpted.strands.size
   claim every i, strand in sculpted.strands {
     is_same_strand(strand, result.strands[i])
       and is_within_limit(strand, result.strands[i])
       and has_true_status(strand, result.strands[i], asked)
+      and has_true_advice(strand, result.strands[i], asked)
   }
 
   // A strand that settles away from the sculpted shape is flagged, and there are no false alarms.
