@@ -30,4 +30,6 @@
 - Points may be repeated, but a strand with all of its points in one place is refused.
 - A stiffness that's already above its `max_stiffness` is refused, and so is an unknown field. An
   output file is therefore refused as an input, and can't be corrected twice.
+- A pipe doesn't say which file it came from, so a groom that's piped in is refused if `--out` holds
+  any valid groom that has strands. A file that a filter converts or mends isn't recognized.
 - One bad strand refuses the whole file, and nothing is written.

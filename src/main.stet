@@ -26,21 +26,39 @@ Options is cli.Cli {
 // The ways that a run can fail. Each one holds the message for the user.
 type Failure = bad_input(Text) | write_failed(Text)
 
+// A groom with no strands doesn't count, since its output would read as a groom too.
+fn holds_sculpted_strands(path: Path) -> Bool {
+  contents = io.read(path) catch e { fail Failure.write_failed("{e}") }
+  held = groom.parse(contents) catch _ { return false }
+  not held.strands.is_empty()
+}
+
 fn refuse_to_overwrite(input: io.Stat?, out: Path) {
   output = io.stat(out) catch e { fail Failure.write_failed("{e}") }
-  if input is some(sculpted) and output is some(target) and sculpted.is_same_file(target) {
+  target = output else return
+  if input is some(sculpted) and sculpted.is_same_file(target) {
     fail Failure.bad_input("--out is the sculpted groom itself")
+  }
+
+  // A pipe doesn't say where its bytes came from, as in `cat groom | hair-rest - -o groom`.
+  if input?.kind != some(:file) and target.kind is :file and holds_sculpted_strands(out) {
+    fail Failure.bad_input("--out holds a sculpted groom, which may be the input")
   }
 }
 
 // Reads the input, unless it's the file that the output would replace.
 fn read_input(path: Path?, out: Path) -> List<u8> {
   if path is some(named) {
+    var input = io.reader(named)  // First, so that a missing input is reported as missing.
     refuse_to_overwrite(io.stat(named), out)
-    return io.reader(named).read_all()
+    return input.read_all()
   }
 
-  redirected = io.open_stdin() else return io.read_stdin()
+  redirected = io.open_stdin() else {
+    refuse_to_overwrite(none, out)
+    return io.read_stdin()
+  }
+
   refuse_to_overwrite(redirected.stat(), out)
   redirected.read_all()
 }

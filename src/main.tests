@@ -126,6 +126,7 @@ test "bad input exits with 2, and leaves an earlier output alone" with scenarios
   with_tool(() => {
     write_file("a", "earlier")
     expect run_command("x -o a") == refusal(2, `"x": no such file or folder`)
+    expect run_command("x -o firm") == refusal(2, `"x": no such file or folder`)
     expect run_command("- -o a", input: spike(`"stiffness": -1`))
       == refusal(2, `"strands[0].stiffness": must be more than 0`)
     expect read_file("a") == "earlier"
@@ -143,6 +144,37 @@ test "the sculpted groom is never overwritten" with scenarios {
   with_tool(() => {
     expect run_command("firm -o ./firm") == refusal(2, "--out is the sculpted groom itself")
     expect read_file("firm") == firm
+  })
+}
+
+test "a groom that's piped in, even through a filter, replaces no sculpted groom" with scenarios {
+  input = each(firm, soft)
+  with_tool(() => {
+    expect run_command("- -o firm", input: input)
+      == refusal(2, "--out holds a sculpted groom, which may be the input")
+    expect read_file("firm") == firm
+  })
+}
+
+test "a groom that's piped in replaces an earlier output, or any other file" with scenarios {
+  earlier = each(
+    "",
+    "notes",
+    corrected_spike("stable", `"stiffness":3`),
+    `{"gravity":[0,-1,0],"strands":[]}`,
+  )
+  with_tool(() => {
+    write_file("a", earlier)
+    expect run_command("- -o a", input: firm).exit_code == 0
+    expect read_file("a") == corrected_spike("stable", `"stiffness":2`)
+  })
+}
+
+test "a copy of a named groom may be replaced" with scenarios {
+  with_tool(() => {
+    write_file("a", firm)
+    expect run_command("firm -o a").exit_code == 0
+    expect read_file("a") == corrected_spike("stable", `"stiffness":2`)
   })
 }
 

@@ -29,6 +29,16 @@ expect_exit 2 "$PROGRAM" - -o in < in
 expect_exit 0 "$PROGRAM" - -o rest.json < in
 expect_text in '{"strands": []}'
 
+# None of these tells the command which file it's reading.
+echo '{"strands": [{"name": "a", "points": [[0, 0, 0], [0, -1, 0]], "mass": 1, "stiffness": 1}]}' > one
+cp one original
+expect_exit 2 "$PROGRAM" - -o one <> one
+cat one | expect_exit 2 "$PROGRAM" - -o one
+cat one | expect_exit 2 "$PROGRAM" /dev/stdin -o one
+cmp one original
+cat one | expect_exit 0 "$PROGRAM" - -o rest.json
+expect_text rest.json '"status":"stable"'
+
 expect_exit 2 "$PROGRAM" missing -o rest.json
 expect_text err 'no such file or folder'
 
