@@ -26,6 +26,14 @@ Options is cli.Cli {
 // The ways that a run can fail. Each one holds the message for the user.
 type Failure = bad_input(Text) | write_failed(Text)
 
+// Nothing is written but the output, and only after the check that it isn't the sculpted groom.
+claim before io.save_or_print(path, _) {
+  any refuse_to_overwrite(_, out) returned _ { path == out }
+}
+
+claim never uses files except [files.read, io.save_or_print]
+claim never uses io.save_or_print except [write_groom]
+
 // A groom with no strands doesn't count, since its output would read as a groom too.
 fn holds_sculpted_strands(path: Path) -> Bool {
   contents = io.read(path) catch e { fail Failure.write_failed("{e}") }
@@ -68,13 +76,45 @@ fn read_groom(path: Path?, out: Path) -> Groom {
   groom.parse(source) catch e { fail Failure.bad_input("{e}") }
 }
 
+fn write_line(path: Path, line: Str) {
+  io.save_or_print(path, add => add(line + "\n")) catch e { fail Failure.write_failed("{e}") }
+}
+
 fn write_groom(path: Path, corrected: CorrectedGroom) {
-  io.save_or_print(path, add => add(json.encode(corrected) + "\n")) catch e {
-    fail Failure.write_failed("{e}")
-  }
+  // What's written is JSON that means just this value.
+  claim before write_line(to, line) { to == path and json.spells(line, corrected) }
+  claim if succeeds { write_line returned _ and io.save_or_print returned _ }
+
+  write_line(path, json.encode(corrected))
 }
 
 fn run(options: Options) -> u8 {
+  // One groom is written: the one that was read, corrected with the options that were given.
+  claim read_groom.calls.size <= 1 and write_groom.calls.size <= 1
+  claim before write_groom(path, written) {
+    path == options.out.path() and any read_groom(_, _) returned sculpted {
+      identical(written, solver.correct(sculpted, options.nudge, options.tolerance))
+    }
+  }
+
+  // The exit code is 1 if a strand in the file is flagged, and otherwise 0.
+  claim if succeeds {
+    any write_groom(_, written) returned _ {
+      result == if any strand in written.strands { strand.status is :unstable } { 1 } else { 0 }
+    }
+  }
+
+  // The list is printed once, and is the list for that file.
+  claim if succeeds {
+    io.write_stdout.calls.size == 1 and io.write_stdout returned _
+  }
+
+  claim before io.write_stdout(text) {
+    any read_groom(_, _) returned sculpted {
+      any write_groom(_, written) returned _ { text == report.list(sculpted, written) }
+    }
+  }
+
   sculpted = read_groom(options.groom.path(), options.out.path())
   corrected = solver.correct(sculpted, options.nudge, options.tolerance)
   write_groom(options.out.path(), corrected)
@@ -88,6 +128,10 @@ fn report_error(exit_code: u8, message: Str) -> u8 {
 }
 
 fn main() -> u8 {
+  // The command exits with the code of a finished run, and never with 0 or 1 after a failed one.
+  claim every run(_) returned code { result == code }
+  claim if run failed _ { result == 2 or result == 3 }
+
   options = cli.read<Options>("hair-rest") catch e { return cli.report(e) }
   run(options) catch failure {
     match failure {
