@@ -82,6 +82,8 @@ pub fn length_of(points: [Point]) -> F64 {
 
 // A whole strand's mass is spread evenly along it, with half of each segment's share at either end.
 pub fn Strand.mass_at_each_point(self) -> List<Mass> {
+  claim if @point_masses is some(given) { identical(result, given) }
+
   if @point_masses is some(given) { return given }
 
   total = @mass else panic("a strand without point_masses has a mass")

@@ -1,5 +1,6 @@
+import random
 import ./model
-import ./samples { are_near, curly, down, sideways, straight, up, usual }
+import ./samples { are_near, curly, down, random_vector, sideways, straight, up, usual }
 
 test "a strand that holds is given its rest shape" {
   strand = Strand { ..straight(sideways, 4, 1.0), max_stiffness: 5.0 }
@@ -41,6 +42,36 @@ test "the plain model holds a stiffened strand in its sculpted shape" {
   expect corrected.status == :stiffened
   hung = model.hang(corrected.rest_points, strand.mass_at_each_point(), corrected.stiffness, down)
   expect are_near(hung, strand.points, 1e-8)
+}
+
+// The model is given only what the output holds, as a simulator would be.
+test "what's written balances in the sculpted shape, for any masses, size and gravity" (seed: u16) {
+  var rng = random.stream(seed, 2)
+  (size, is_soft) = (each(0.01, 30.0), each(true, false))
+  gravity = random_vector(edit rng)
+  points = curly(seed, 1.0).points.map(point => groom.point_of(groom.vector_of(point) * size))
+  masses: List<Mass> = List.filled_by(points.size, _ => rng.float().powi(3))
+  firm = 2.0 * gravity.length() * masses.sum() * size * size
+  stiffness = if is_soft { firm * (0.0005 + 0.05 * rng.float()) } else { firm }
+  strand = Strand { name: "beads", points, point_masses: masses, stiffness, max_stiffness: firm }
+
+  written = correct(Groom { gravity: groom.point_of(gravity), strands: [strand] }, 5.0, 0.001)
+  corrected = written.strands[0]
+  (rest, kept_masses) = (corrected.rest_points, corrected.point_masses else panic("no masses"))
+  expect corrected.status != :unstable
+
+  loaded = model.bent_by_weight(rest, points, kept_masses, corrected.stiffness, written.gravity)
+  expect are_near(loaded, points, size * 1e-11)
+
+  sculpted = groom.segments_of(points)
+  for i, segment in groom.segments_of(rest) {
+    expect segment.length().is_near(sculpted[i].length(), size * 1e-14)
+  }
+
+  // A soft strand can have several valleys, and which it falls into depends on the drag (NOTES.md).
+  if is_soft { return }
+  hung = model.hang(rest, kept_masses, corrected.stiffness, written.gravity)
+  expect corrected.status == :stable and are_near(hung, points, size * 1e-9)
 }
 
 test "no stiffness is advised if none would do" {
