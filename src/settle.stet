@@ -19,6 +19,12 @@ const drag_ratio = 4.0
 const most_steps = 1000
 
 fn largest_angle(turns: [Vector]) -> F64 {
+  claim every bound: F64 {
+    if result <= bound {
+      every turn in turns { turn.length() <= bound }
+    }
+  }
+
   var largest = 0.0
   for turn in turns { largest = max(largest, turn.length()) }
   largest
@@ -32,8 +38,17 @@ fn turns_against(drag: F64, equations: [Row]) -> List<Vector>? {
 
 // Returns the pose after these turns, if they make a short step downhill.
 fn step_downhill(rest: Rod, current: Pose, turns: [Vector]) -> Pose? {
+  // A step turns no segment far, and it lowers the energy unless it's too tiny to tell.
+  claim if result is some(next) {
+    identical(next, pose.turned(current, turns)) and every turn in turns { turn.length() <= 0.25 }
+  }
+
+  claim if result is some(next) and any turn in turns { turn.length() > 1e-5 } {
+    pose.energy(rest, next) < pose.energy(rest, current)
+  }
+
   angle = largest_angle(turns)
-  if angle > longest_step { return none }
+  if not (angle <= longest_step) { return none }
   next = pose.turned(current, turns)
   if angle <= trusted_step or pose.energy(rest, next) < pose.energy(rest, current) {
     next

@@ -38,6 +38,15 @@ test "a strand that's balanced on end doesn't count as settled" {
   expect let_go(straight(up, 4, 0.01)) is none
 }
 
+test "a strand may creep for hundreds of steps, but not for over a thousand" {
+  // One segment of stiffness k leans until 4 k angle = sin(angle), which here is at 0.0001.
+  tip = tip_of(straight(up, 1, 0.25 * (1.0 - 0.0001 * 0.0001 / 6.0)), tilt: 0.1)
+  expect tip[0].is_near(-0.0001, 3e-6)
+
+  // At exactly its buckling load, it's still creeping upright after that many.
+  expect let_go(straight(up, 1, 0.25), tilt: 0.1) is none
+}
+
 test "forces that overflow don't settle" {
   expect let_go(Strand { ..straight(sideways, 4, 1e-300), mass: 1e300 }) is none
 }

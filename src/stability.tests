@@ -82,6 +82,12 @@ test "a strand is let go within a hundredth of a degree of its rest shape" (seed
   expect drift(strand, pose.points_of(rod, released(rod), strand.points[0])) < 0.000175
 }
 
+test "a strand that's let go upright is tilted enough to topple" {
+  strand = straight(up, 1, 1.0)
+  rod = Rod(strand, strand.points, 1.0, down)
+  expect drift(strand, pose.points_of(rod, released(rod), strand.points[0])) > 0.0001
+}
+
 test "repeated points don't change the verdict" {
   load = each(4.0, 20.0)
   strand = straight(each(up, sideways), 2, 1.0 / load)
