@@ -36,6 +36,8 @@ claim never uses io.save_or_print except [write_groom]
 
 // A groom with no strands doesn't count, since its output would read as a groom too.
 fn holds_sculpted_strands(path: Path) -> Bool {
+  claim if succeeds { io.read returned _ }  // A file that can't be read isn't taken to be safe.
+
   contents = io.read(path) catch e { fail Failure.write_failed("{e}") }
   held = groom.parse(contents) catch _ { return false }
   not held.strands.is_empty()

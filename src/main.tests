@@ -1,6 +1,8 @@
 // These tests run the real main on a simulated machine.
 import tasks
-import server/scenarios { CommandResult, check_all_or_nothing, read_file, run_command, write_file }
+import server/scenarios {
+  CommandResult, check_all_or_nothing, main_host, read_file, run_command, write_file,
+}
 
 // One upright segment, which stands if its stiffness is over a quarter of its weight.
 fn spike(fields: Str) -> Text {
@@ -114,6 +116,11 @@ test "a lock that survives a small nudge can be flipped by a large one" with sce
   })
 }
 
+test "options at the ends of their ranges are accepted" with scenarios {
+  option = each("--nudge 1e-9", "--nudge 179.9", "--tolerance 1e-6", "--tolerance 1e9")
+  with_tool(() => { expect run_command("firm -o a {option}").exit_code == 0 })
+}
+
 test "options out of range exit with 2" with scenarios {
   option = each("--nudge 0", "--nudge 180", "--nudge nan", "--tolerance 0", "--tolerance -1")
   with_tool(() => {
@@ -181,6 +188,37 @@ test "a copy of a named groom may be replaced" with scenarios {
 test "an output that can't be written exits with 3" with scenarios {
   with_tool(() => {
     expect run_command("firm -o missing/a") == refusal(3, `"missing/a": no such file or folder`)
+  })
+}
+
+test "a piped groom doesn't replace a file that can't be checked" with scenarios {
+  with_tool(() => {
+    main_host().edit_disk(disk => { disk.denied = ["firm"] })
+    expect run_command("- -o firm", input: soft) == refusal(3, `"firm": access is denied`)
+  })
+}
+
+test "one unstable strand is listed and exits with 1, wherever it is in the file" with scenarios {
+  weak = each(0..3)
+  strands = List.filled_by(3, i => {
+    `{"name": "s", "points": [[0, 0, 0], [0, 0, 1]], "mass": 4, "stiffness": `
+      + if i == weak { "0.5}" } else { "2}" }
+  })
+
+  input = `{"gravity": [0, 0, -1], "strands": [` + strands.join(", ") + "]}"
+  with_tool(() => {
+    stdout = """
+      index  strand  status    stiffness  limit  needs
+          {weak}  s       unstable  0.5        0.5    1.11
+      3 strands: 2 stable, 0 stiffened, 1 unstable
+
+      """
+    expect run_command("- -o a", input: input) == CommandResult { exit_code: 1, stdout }
+
+    written = json.decode<CorrectedGroom>(read_file("a") else panic("there's no output"))
+    expect written.gravity == [0.0, 0.0, -1.0]
+    expect written.strands.map(strand => strand.status)
+      == List.filled_by(3, i => if i == weak { solver.Status.unstable } else { :stable })
   })
 }
 

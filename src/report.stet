@@ -64,10 +64,6 @@ fn rows(sculpted: [Strand], corrected: [CorrectedStrand]) -> List<List<Text>> {
   listed
 }
 
-fn table_of(listed: List<List<Text>>) -> Text {
-  unicode.format_table([headings] + listed, [:right])
-}
-
 fn summary(strands: [CorrectedStrand]) -> Text {
   spec stable = strands.count(strand => strand.status is :stable)
   spec stiffened = strands.count(strand => strand.status is :stiffened)
@@ -87,10 +83,12 @@ pub fn list(sculpted: Groom, corrected: CorrectedGroom) -> Text {
   claim if positions_to_list(corrected.strands).size == 0 {
     result == summary(corrected.strands)
   } else {
-    result == table_of(rows(sculpted.strands, corrected.strands)) + summary(corrected.strands)
+    result
+      == unicode.format_table([headings] + rows(sculpted.strands, corrected.strands), [:right])
+        + summary(corrected.strands)
   }
 
   listed = rows(sculpted.strands, corrected.strands)
   if listed.is_empty() { return summary(corrected.strands) }
-  table_of(listed) + summary(corrected.strands)
+  unicode.format_table([headings] + listed, [:right]) + summary(corrected.strands)
 }

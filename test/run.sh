@@ -39,6 +39,11 @@ cmp one original
 cat one | expect_exit 0 "$PROGRAM" - -o rest.json
 expect_text rest.json '"status":"stable"'
 
+# A list that can't be printed isn't a success.
+if [ -w /dev/full ]; then
+  expect_exit 3 sh -c '"$PROGRAM" one -o rest.json > /dev/full'
+fi
+
 expect_exit 2 "$PROGRAM" missing -o rest.json
 expect_text err 'no such file or folder'
 
