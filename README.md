@@ -63,21 +63,36 @@ Time grows in step with the points, except that rounding slows a single strand o
 
 ## What's proved and what's tested
 
-**Proved,** of the corrected strands before they're written as JSON:
-- Every strand keeps its name, its place in the order and its number of points, and its root is
-  exactly where it was.
-- Stiffness is never lowered, and never raised beyond the artist's limit.
-- A strand is stiffened only if it fails the stability test as it is, and flagged only if it fails
-  at its limit too. A flagged strand keeps its sculpted points and its stiffness.
+**Proved,** of every run that finishes, from the groom as it was read to the JSON and the list that
+are handed over for writing:
+- Every strand keeps its name, its place in the order, its number of points and its masses, and its
+  root is exactly where it was. The groom keeps its gravity.
+- Stiffness is never lowered, and never raised beyond the artist's limit. It's raised on just the
+  strands that are marked `stiffened`.
+- A strand is stiffened or flagged only if it fails the stability test as it is, and flagged only if
+  it fails at its limit too. A flagged strand keeps its sculpted points and its stiffness.
+- A `needed_stiffness` is above the strand's limit, and the strand passes the test at it.
+- The list has one row for each stiffened or flagged strand, in order, with the index, the name and
+  the status that the file has. Its counts are the file's too.
+- Once the file and the list are written, the exit code is 1 if a strand in the file is flagged, and
+  otherwise 0. If reading or writing fails, it's 2 or 3.
+- No file is written but `--out`, and that only after the check that it isn't the sculpted groom.
 
-**Checked on every run:** a strand that isn't flagged has passed the stability test, with the very
-rest points and stiffness that it's given. It's proved that none gets past without that check.
+**Checked on every run:** a strand that settles away from the sculpted shape, or never settles, is
+flagged. Every other strand is let go five times, with the very rest points and stiffness that it's
+given: after each of four nudges, and from its rest shape. Each time it comes to rest with every
+point within the tolerance, in strand lengths. It's proved that no strand gets past without that, and
+that a strand fails the test only if one of those trials does or it has no rest shape.
 
 **Only tested:**
-- The physics, and so the stability test itself. It's compared with a plain simulation, and with the
-  textbook answers for a cantilever's sag, a column that buckles under its own weight and a beam
-  that rolls over sideways. It can't show that a strand would survive every larger push, or the
-  swing of a real fall.
+- The physics: the rest shape, the poses that a strand is let go from, and where it settles. The
+  proofs above take these as given, though each step of settling is proved to be short, and to lower
+  the energy unless it's tiny. The physics is compared with a plain simulation, and with the textbook
+  answers for a cantilever's sag, a column that buckles under its own weight and a beam that rolls
+  over sideways. It can't show that a strand would survive every larger push, the swing of a real
+  fall, or another kind of drag (see NOTES.md).
 - That segments keep their lengths, and that a stiffened strand gets little more than it needs.
-- Reading and writing the files, the list and the exit codes. That includes never overwriting the
-  input, and leaving the old output or the new one after a crash.
+- Reading the arguments and the groom, with their defaults, and which of 2 and 3 a failure exits with.
+- The list's layout, and its three columns of stiffnesses.
+- That the check recognizes the sculpted groom, that the JSON reaches the disk, and that a crash
+  leaves the old output or the new one.
