@@ -4,9 +4,9 @@
 - **Which simulator will load the strands?** The spec names none, so the files are JSON, and the
   physics is the rod that README.md describes. A rest shape is exact only for that rod. A simulator
   that twists more easily than it bends, or pins the first segment, will settle a little differently.
-- **How does that simulator damp a strand?** A soft strand can have more than one shape to settle in,
-  and which it falls into can depend on the drag. The stability test drags each segment, as a fluid
-  would. With the drag in the joints instead, 2 of 12,000 soft random strands that passed fell
+- **How does that simulator damp a strand?** A soft strand can have more than one shape to settle
+  in, and which it falls into can depend on the drag. The stability test drags each segment, as a
+  fluid would. With the drag in the joints instead, 2 of 12,000 soft random strands that passed fell
   elsewhere. Both held with 1% more stiffness.
 - **Should the command stiffen a strand, or only list it?** It does both, since the spec has a limit
   on raising stiffness. A strand that gives no limit is never stiffened.

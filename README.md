@@ -75,24 +75,25 @@ are handed over for writing:
 - The list has one row for each stiffened or flagged strand, in order, with the index, the name and
   the status that the file has. Its counts are the file's too.
 - Once the file and the list are written, the exit code is 1 if a strand in the file is flagged, and
-  otherwise 0. If reading or writing fails, it's 2 or 3.
+  otherwise 0. A run that fails exits with 2 or 3.
 - No file is written but `--out`, and that only after the check that it isn't the sculpted groom.
 
 **Checked on every run:** a strand that settles away from the sculpted shape, or never settles, is
 flagged. Every other strand is let go five times, with the very rest points and stiffness that it's
 given: after each of four nudges, and from its rest shape. Each time it comes to rest with every
-point within the tolerance, in strand lengths. It's proved that no strand gets past without that, and
-that a strand fails the test only if one of those trials does or it has no rest shape.
+point within the tolerance, in strand lengths. It's proved that no strand gets past without that,
+and that a strand fails the test only if one of those trials does or it has no rest shape.
 
 **Only tested:**
 - The physics: the rest shape, the poses that a strand is let go from, and where it settles. The
   proofs above take these as given, though each step of settling is proved to be short, and to lower
-  the energy unless it's tiny. The physics is compared with a plain simulation, and with the textbook
-  answers for a cantilever's sag, a column that buckles under its own weight and a beam that rolls
-  over sideways. It can't show that a strand would survive every larger push, the swing of a real
-  fall, or another kind of drag (see NOTES.md).
+  the energy unless it's tiny. The physics is compared with a plain simulation, and with the
+  textbook answers for a cantilever's sag, a column that buckles under its own weight and a beam
+  that rolls over sideways. It can't show that a strand would survive every larger push, the swing
+  of a real fall, or another kind of drag (see NOTES.md).
 - That segments keep their lengths, and that a stiffened strand gets little more than it needs.
-- Reading the arguments and the groom, with their defaults, and which of 2 and 3 a failure exits with.
+- Reading the arguments and the groom, with their defaults, and which of 2 and 3 a failure exits
+  with.
 - The list's layout, and its three columns of stiffnesses.
 - That the check recognizes the sculpted groom, that the JSON reaches the disk, and that a crash
   leaves the old output or the new one.
