@@ -119,3 +119,27 @@ test "a bead on a weightless strand is raised by its sag, P L^3 / 3 EI, and its 
   expect (corrected.rest_points[100][1] * 3000.0).is_near(1.0, 1e-4)
   expect corrected.mass is none and corrected.point_masses == strand.point_masses
 }
+
+test "a ringlet that's passed doesn't fall into another curl" {
+  strand = Strand {
+    name: "ringlet",
+    points: [
+      [0.0, 0.0, 0.0],
+      [0.029, -0.021, 0.0],
+      [0.044, -0.046, 0.02],
+      [0.036, -0.073, 0.042],
+      [0.012, -0.1, 0.046],
+      [-0.004, -0.127, 0.028],
+      [0.002, -0.153, 0.005],
+      [0.025, -0.18, -0.003],
+    ],
+    mass: 1.6e-6 * 9.81,
+    stiffness: 8e-9,
+    max_stiffness: 8e-8,
+  }
+
+  corrected = correct_strand(strand, usual)
+  hung = model.hang(corrected.rest_points, strand.mass_at_each_point(), corrected.stiffness, down)
+  expect are_near(hung, strand.points, 1e-9)
+  expect corrected.status == :stiffened
+}
