@@ -55,7 +55,14 @@ pub fn bent_by_weight(
 
 // Returns where a strand with this rest shape hangs. Each round works out the torque at every joint
 // from where the points are, and moves the joint's bend a little toward what that torque asks for.
-pub fn hang(rest_points: [Point], masses: [F64], stiffness: F64, gravity: Point) -> List<Point> {
+// - A limp strand needs a lower `rate`, or it overshoots and swings for ever.
+pub fn hang(
+  rest_points: [Point],
+  masses: [F64],
+  stiffness: F64,
+  gravity: Point,
+  rate: F64 = 0.2,
+) -> List<Point> {
   var points = copy rest_points, bends = List.filled(rest_points.size - 1, Vec3<F64>.zero())
 
   // A strand that's close to toppling takes very many rounds.
@@ -63,11 +70,99 @@ pub fn hang(rest_points: [Point], masses: [F64], stiffness: F64, gravity: Point)
     var is_still = true
     for joint, asked in bends_asked(rest_points, points, masses, stiffness, gravity) {
       change = asked - bends[joint]
-      bends[joint] += change * 0.2
+      bends[joint] += change * rate
       if not (change.length() < 1e-13) { is_still = false }
     }
 
     if is_still { return points }
+    points = bent(rest_points, bends)
+  }
+
+  panic("the model didn't come to rest")
+}
+
+// Gaussian elimination. Each row ends with its right side, and the system is positive definite.
+fn solution_of(take system: List<List<F64>>) -> List<F64> {
+  var rows = system
+  size = rows.size
+  for pivot in 0..size {
+    for row in pivot + 1..size {
+      factor = rows[row][pivot] / rows[pivot][pivot]
+      for column in pivot..=size { rows[row][column] -= factor * rows[pivot][column] }
+    }
+  }
+
+  var solution = List.filled(size, 0.0)
+  for row in reverse 0..size {
+    var remainder = rows[row][size]
+    for column in row + 1..size { remainder -= rows[row][column] * solution[column] }
+    solution[row] = remainder / rows[row][row]
+  }
+
+  solution
+}
+
+const axes: [Vec3<F64>; 3] = [vec3(1.0, 0.0, 0.0), vec3(0.0, 1.0, 0.0), vec3(0.0, 0.0, 1.0)]
+
+// Returns how far each joint turns in a moment, toward the bends that it still `lacks`. Its spring
+// gives way as it turns, and the air holds back all the points beyond it.
+fn turns_in_air(
+  loaded: [Point],
+  lacks: [Vec3<F64>],
+  stiffness: F64,
+  drag_per_length: F64,
+) -> List<Vec3<F64>> {
+  points = vectors_of(loaded)
+  shares = List.filled_by(points.size, i => {
+    (before, after) = (points[max(i - 1, 0)], points[min(i + 1, points.size - 1)])
+    ((points[i] - before).length() + (after - points[i]).length()) / 2.0
+  })
+
+  // There's an unknown for each joint and axis. These say how it moves each point.
+  size = lacks.size * 3
+  moves = List.filled_by(size, unknown => {
+    joint = unknown / 3
+    List.filled_by(points.size, i => axes[unknown % 3].cross(points[max(i, joint)] - points[joint]))
+  })
+
+  turns = solution_of(List.filled_by(size, row => {
+    spring = stiffness / shares[row / 3]
+    var equation = List.filled(size, 0.0)
+    equation[row] = spring
+    for column in 0..size {
+      for i, share in shares {
+        equation[column] += drag_per_length * share * moves[row][i].dot(moves[column][i])
+      }
+    }
+
+    equation.push(spring * lacks[row / 3].dot(axes[row % 3]))
+    equation
+  }))
+
+  List.filled_by(lacks.size, i => vec3(turns[3 * i], turns[3 * i + 1], turns[3 * i + 2]))
+}
+
+// Returns where a strand with this rest shape hangs, if it sinks there through thick air.
+pub fn sink(rest_points: [Point], masses: [F64], stiffness: F64, gravity: Point) -> List<Point> {
+  // In free fall, the strand would move a hundredth of its length in each round.
+  length = groom.length_of(rest_points)
+  drag_per_length = masses.sum() * vectors_of([gravity])[0].length() / (0.01 * length * length)
+
+  var points = copy rest_points, bends = List.filled(rest_points.size - 1, Vec3<F64>.zero())
+  for _ in 0..200_000 {
+    asked = bends_asked(rest_points, points, masses, stiffness, gravity)
+    lacks = List.filled_by(bends.size, joint => asked[joint] - bends[joint])
+    if lacks.all(lack => lack.length() < 1e-5) { return points }
+
+    // A turn carries all the joints beyond it around too.
+    var carried = Quat<F64>.identity()
+    for joint, turn in turns_in_air(points, lacks, stiffness, drag_per_length) {
+      before = carried
+      carried = Quat.from_rotation_vector(turn).times(carried)
+      bend = carried.times(Quat.from_rotation_vector(bends[joint])).times(before.inverse())
+      bends[joint] = bend.to_rotation_vector()
+    }
+
     points = bent(rest_points, bends)
   }
 

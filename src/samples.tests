@@ -1,5 +1,6 @@
 // Strands for the other tests. Each has a mass of 1, and most have a length of 1, so that under
 // `down` a stiffness is the reciprocal of the textbooks' load, w L^3 / EI.
+import math { tau }
 import random
 import vectors { vec3 }
 import ./groom { Point, Stiffness, Strand, Vector }
@@ -34,6 +35,22 @@ pub fn curly(seed: u16, stiffness: Stiffness) -> Strand {
   }
 
   Strand { name: "curly {seed}", points, mass: 1.0, stiffness }
+}
+
+// A hanging corkscrew of about one turn. Such a strand often has several shapes to settle in.
+pub fn ringlet(seed: u8, stiffness: Stiffness) -> Strand {
+  var rng = random.new(seed)
+  (turns, pitch) = (0.9 + 0.6 * rng.float(), 0.4 + 0.9 * rng.float())
+  segment_count = 7
+  var position = vec3(0.0, 0.0, 0.0)
+  var points: List<Point> = [groom.point_of(position)]
+  for i in 0..segment_count {
+    angle = tau * turns * F64(i) / F64(segment_count)
+    position += vec3(angle.cos(), -pitch, angle.sin()).normalize_or_zero() / F64(segment_count)
+    points.push(groom.point_of(position))
+  }
+
+  Strand { name: "ringlet {seed}", points, mass: 1.0, stiffness }
 }
 
 pub fn are_near(a: [Point], b: [Point], tolerance: F64) -> Bool {

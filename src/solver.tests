@@ -1,6 +1,6 @@
 import random
 import ./model
-import ./samples { are_near, curly, down, random_vector, sideways, straight, up, usual }
+import ./samples { are_near, curly, down, random_vector, ringlet, sideways, straight, up, usual }
 
 test "a strand that holds is given its rest shape" {
   strand = Strand { ..straight(sideways, 4, 1.0), max_stiffness: 5.0 }
@@ -142,4 +142,16 @@ test "a ringlet that's passed doesn't fall into another curl" {
   hung = model.hang(corrected.rest_points, strand.mass_at_each_point(), corrected.stiffness, down)
   expect are_near(hung, strand.points, 1e-9)
   expect corrected.status == :stiffened
+}
+
+// Each is stiffened, so that its headroom keeps it clear of the line between two valleys.
+test "a curl falls into its sculpted shape, whether its joints or the air slow it" (seed: u8) {
+  strand = Strand { ..ringlet(seed, 1e-3), max_stiffness: 1.0 }
+  corrected = correct_strand(strand, usual)
+  expect corrected.status == :stiffened
+
+  (rest, masses) = (corrected.rest_points, strand.mass_at_each_point())
+  hung = model.hang(rest, masses, corrected.stiffness, down, rate: 0.01)
+  sunk = model.sink(rest, masses, corrected.stiffness, down)
+  expect are_near(hung, strand.points, 1e-9) and are_near(sunk, strand.points, 1e-3)
 }
