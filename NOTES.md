@@ -4,10 +4,11 @@
 - **Which simulator will load the strands?** The spec names none, so the files are JSON, and the
   physics is the rod that README.md describes. A rest shape is exact only for that rod. A simulator
   that twists more easily than it bends, or pins the first segment, will settle a little differently.
-- **How does that simulator damp a strand?** A soft strand can have more than one shape to settle
-  in, and which it falls into can depend on the drag. The stability test drags each segment, as a
-  fluid would. With the drag in the joints instead, 2 of 12,000 soft random strands that passed fell
-  elsewhere. Both held with 1% more stiffness.
+- **Should every strand need some headroom?** A curl can have more than one shape to settle in, and
+  which it falls into depends on the simulator's damping. The stability test tries three kinds, but
+  no real swing. In a separate simulator, a curl that only just passed sometimes needed 2% more
+  stiffness. A stiffened strand has 10% more, unless its limit is in the way, but a `stable` one may
+  have none. Asking it of all would stiffen or flag some strands that do hold.
 - **Should the command stiffen a strand, or only list it?** It does both, since the spec has a limit
   on raising stiffness. A strand that gives no limit is never stiffened.
 - **What should be written for a strand that is unstable even at its limit?** It's written as it was

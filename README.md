@@ -55,10 +55,11 @@ direction, so gravity bends that segment too.
 
 Summing torques backward from the tip gives each joint's bend under gravity, and undoing those bends
 gives the rest shape. The stability test then bends the sculpted strand in four directions in turn,
-and each time lets it sink slowly until it stops. It also lets it go from its rest shape. Each time,
-every point has to settle within the tolerance of its sculpted place.
+and each time lets it sink slowly until it stops. It also lets it go from its rest shape three times,
+since where a curl falls depends on what slows it: a drag on each segment's turning, friction in the
+joints, or air. Each time, every point has to settle within the tolerance of its sculpted place.
 
-On four cores, 5,000 strands of 32 points take about 3 seconds, and 100,000 about a minute.
+On four cores, 5,000 strands of 32 points take about 10 seconds, and 100,000 a few minutes.
 Time grows in step with the points, except that rounding slows a single strand of over 60,000.
 
 ## What's proved and what's tested
@@ -79,15 +80,16 @@ are handed over for writing:
 - No file is written but `--out`, and that only after the check that it isn't the sculpted groom.
 
 **Checked on every run:** a strand that settles away from the sculpted shape, or never settles, is
-flagged. Every other strand is let go five times, with the very rest points and stiffness that it's
-given: after each of four nudges, and from its rest shape. Each time it comes to rest with every
-point within the tolerance, in strand lengths. It's proved that no strand gets past without that,
-and that a strand fails the test only if one of those trials does or it has no rest shape.
+flagged. Every other strand is let go seven times, with the very rest points and stiffness that it's
+given: after each of four nudges, and from its rest shape with each kind of drag. Each time it comes
+to rest with every point within the tolerance, in strand lengths. It's proved that no strand gets
+past without that, and that a strand fails the test only if one of those trials does or it has no
+rest shape.
 
 **Only tested:**
 - The physics: the rest shape, the poses that a strand is let go from, and where it settles. The
   proofs above take these as given, though each step of settling is proved to be short, and to lower
-  the energy unless it's tiny. The physics is compared with a plain simulation, and with the
+  the energy unless it's tiny. The physics is compared with two plain simulations, and with the
   textbook answers for a cantilever's sag, a column that buckles under its own weight and a beam
   that rolls over sideways. It can't show that a strand would survive every larger push, the swing
   of a real fall, or another kind of drag (see NOTES.md).

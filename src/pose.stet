@@ -1,9 +1,9 @@
 // A rod in some pose: where its points are, what energy it has, and how that energy changes.
-import vectors { Vec3, vec3 }
+import vectors { Vec3 }
 import extra/space { Mat3, Quat }
 import ./groom { Point, Vector }
 import ./rod { Rod }
-import ./tridiagonal { Matrix, Row, identity_times }
+import ./tridiagonal { Matrix, Row, cross_product_matrix, identity_times }
 
 // Each segment's rotation away from its direction in the rest shape.
 pub type Pose = List<Quat<F64>>
@@ -46,11 +46,6 @@ pub fn energy(rest: Rod, pose: Pose) -> F64 {
 }
 
 fn outer_product(a: Vector, b: Vector) -> Matrix { Mat3 { x: a * b.x, y: a * b.y, z: a * b.z } }
-
-// The matrix that takes any v to a.cross(v).
-fn cross_product_matrix(a: Vector) -> Matrix {
-  Mat3 { x: vec3(0.0, a.z, -a.y), y: vec3(-a.z, 0.0, a.x), z: vec3(a.y, -a.x, 0.0) }
-}
 
 // The second derivative of half a bend's squared angle. It's 1 around the bend's own axis, and
 // falls across that axis, to 0 at half a turn.

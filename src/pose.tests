@@ -1,4 +1,5 @@
 import random
+import vectors { vec3 }
 import ./samples { curly, down, random_vector, sideways, straight }
 
 test "a level segment that's bent straight down has stored energy, and has fallen" {

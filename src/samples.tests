@@ -3,6 +3,7 @@
 import math { tau }
 import random
 import vectors { vec3 }
+import extra/space { Mat3 }
 import ./groom { Point, Stiffness, Strand, Vector }
 import ./stability { Conditions }
 
@@ -20,6 +21,10 @@ pub fn straight(direction: Point, segment_count: Size, stiffness: Stiffness) -> 
 
 pub fn random_vector(edit rng: random.Rng) -> Vector {
   vec3(rng.normal(), rng.normal(), rng.normal())
+}
+
+pub fn random_matrix(edit rng: random.Rng) -> Mat3<F64> {
+  Mat3 { x: random_vector(edit rng), y: random_vector(edit rng), z: random_vector(edit rng) }
 }
 
 // A strand that wanders in three dimensions from a random root, with uneven segments.

@@ -6,7 +6,7 @@ import ./groom { Point, Stiffness, Strand, Vector }
 import ./pose { Pose }
 import ./rest { RestShape }
 import ./rod { Rod }
-import ./settle
+import ./settle { Damping }
 
 pub type Degrees = F64 where 0.0 < it < 180.0, "must be more than 0 and less than 180"
 pub type Tolerance = F64 where it > 0.0, "must be more than 0"
@@ -34,8 +34,14 @@ pub spec fn is_in_place(strand: Strand, points: [Point], tolerance: F64) -> Bool
 }
 
 // Let go from `start`, the rod does come to rest, and is then in place.
-spec fn comes_back(strand: Strand, rod: Rod, start: Pose, tolerance: F64) -> Bool {
-  settle.settle(rod, start) is some(settled)
+spec fn comes_back(
+  strand: Strand,
+  rod: Rod,
+  start: Pose,
+  damping: Damping,
+  tolerance: F64,
+) -> Bool {
+  settle.settle(rod, start, damping) is some(settled)
     and is_in_place(strand, pose.points_of(rod, settled, strand.points[0]), tolerance)
 }
 
@@ -46,11 +52,17 @@ spec fn comes_back_from_nudge(
   axis: Vector,
   conditions: Conditions,
 ) -> Bool {
-  comes_back(strand, rod, nudged(rod, sculpted, axis, conditions.nudge), conditions.tolerance)
+  comes_back(
+    strand,
+    rod,
+    nudged(rod, sculpted, axis, conditions.nudge),
+    :segments,
+    conditions.tolerance,
+  )
 }
 
 // What passing the test means. The rod with these rest points and this stiffness comes back from a
-// nudge in each of four directions, and from its rest shape.
+// nudge in each of four directions, and from its rest shape with each of three kinds of damping.
 // - `rest_shape`, `Rod`, `nudged`, `settle` and `points_of` are the physics, which is only tested.
 pub spec fn holds_its_shape(
   strand: Strand,
@@ -67,7 +79,9 @@ pub spec fn holds_its_shape(
     and comes_back_from_nudge(strand, rod, shape.sculpted_pose, vec3(1.0, -1.0, -1.0), conditions)
     and comes_back_from_nudge(strand, rod, shape.sculpted_pose, vec3(-1.0, 1.0, -1.0), conditions)
     and comes_back_from_nudge(strand, rod, shape.sculpted_pose, vec3(-1.0, -1.0, 1.0), conditions)
-    and comes_back(strand, rod, released(rod), conditions.tolerance)
+    and comes_back(strand, rod, released(rod), :segments, conditions.tolerance)
+    and comes_back(strand, rod, released(rod), :joints, conditions.tolerance)
+    and comes_back(strand, rod, released(rod), :air, conditions.tolerance)
 }
 
 // At this stiffness the strand has no rest shape, or has one that doesn't hold.
@@ -120,23 +134,30 @@ fn drift(strand: Strand, points: [Point]) -> F64 {
   farthest
 }
 
-fn settles_in_place(strand: Strand, rod: Rod, start: Pose, tolerance: Tolerance) -> Bool {
-  claim result == comes_back(strand, rod, start, tolerance)
+fn settles_in_place(
+  strand: Strand,
+  rod: Rod,
+  start: Pose,
+  damping: Damping,
+  tolerance: Tolerance,
+) -> Bool {
+  claim result == comes_back(strand, rod, start, damping, tolerance)
 
-  settled = settle.settle(rod, start) else return false
+  settled = settle.settle(rod, start, damping) else return false
   drift(strand, pose.points_of(rod, settled, strand.points[0])) <= tolerance
 }
 
 fn survives_nudges(strand: Strand, rod: Rod, sculpted: Pose, conditions: Conditions) -> Bool {
   nudge_axes.all(axis => {
     start = nudged(rod, sculpted, axis, conditions.nudge)
-    settles_in_place(strand, rod, start, conditions.tolerance)
+    settles_in_place(strand, rod, start, :segments, conditions.tolerance)
   })
 }
 
 // A strand can survive every nudge, and yet fall another way when gravity is first switched on.
+// Which way depends on how the simulator damps it.
 fn falls_into_place(strand: Strand, rod: Rod, tolerance: Tolerance) -> Bool {
-  settles_in_place(strand, rod, released(rod), tolerance)
+  Damping.all.all(damping => settles_in_place(strand, rod, released(rod), damping, tolerance))
 }
 
 // Returns the strand's rest points at this stiffness, if it has any and they pass the test.

@@ -139,3 +139,54 @@ test "a strand that survives nudges, but falls elsewhere from its rest shape, do
   expect survives_nudges(strand, rod, shape.sculpted_pose, usual) and drift(strand, hung) > 0.1
   expect not holds(strand)
 }
+
+// Says whether the strand falls into place with drag on its segments, in its joints and from air.
+fn falls_in_turn(strand: Strand) -> List<Bool> {
+  shape = rest.rest_shape(strand, strand.stiffness, down) else panic("it has no rest shape")
+  rod = Rod(strand, shape.points, strand.stiffness, down)
+  Damping.all.map(damping => settles_in_place(strand, rod, released(rod), damping, usual.tolerance))
+}
+
+test "a curl doesn't hold if it falls elsewhere only with drag in its joints" {
+  points: List<Point> = [
+    [0.0, 0.0, 0.0],
+    [0.025, 0.016, 0.0],
+    [0.043, 0.008, 0.021],
+    [0.035, -0.009, 0.044],
+    [0.012, -0.026, 0.046],
+    [-0.003, -0.042, 0.026],
+    [0.007, -0.057, 0.003],
+    [0.031, -0.072, -0.002],
+  ]
+
+  strand = Strand { name: "curl", points, mass: 1.3e-6 * 9.81, stiffness: 8e-9 }
+  expect falls_in_turn(strand) == [true, false, true] and not holds(strand)
+}
+
+test "a curl doesn't hold if it falls elsewhere only through air" {
+  points: List<Point> = [
+    [0.0, 0.0, 0.0],
+    [0.037, -0.005, 0.0],
+    [0.054, -0.028, 0.023],
+    [0.041, -0.056, 0.042],
+    [0.018, -0.085, 0.034],
+    [0.016, -0.112, 0.009],
+    [0.039, -0.138, -0.004],
+    [0.059, -0.165, 0.012],
+  ]
+
+  strand = Strand { name: "curl", points, mass: 1.7e-6 * 9.81, stiffness: 8e-9 }
+  expect falls_in_turn(strand) == [true, true, false] and not holds(strand)
+}
+
+// Its rest shape loops upward, and takes many steps to fall.
+test "a meter of limp hair that hangs from a bend holds" {
+  var points: List<Point> = [[0.0, 0.0, 0.0]], position = vec3(0.0, 0.0, 0.0)
+  for i in 0..50 {
+    angle = 0.6 * (-0.5 - F64(i)).exp()
+    position += vec3(angle.sin(), -angle.cos(), 0.0) / 50.0
+    points.push(groom.point_of(position))
+  }
+
+  expect holds(Strand { name: "long", points, mass: 6.5e-6 * 9.81, stiffness: 8e-9 })
+}

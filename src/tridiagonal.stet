@@ -1,6 +1,6 @@
 // Symmetric linear systems of 3 by 3 blocks, in which each unknown is tied only to its neighbors.
 // A strand's equations have this form, so they're solved in time proportional to its points.
-import vectors { Vec3 }
+import vectors { Vec3, vec3 }
 import extra/space { Mat3 }
 import ./groom { Vector }
 
@@ -11,8 +11,13 @@ pub data Row { own: Matrix, next: Matrix, right_side: Vector }
 
 pub fn identity_times(factor: F64) -> Matrix { Mat3<F64>.identity() * factor }
 
+// The matrix that takes any v to a.cross(v).
+pub fn cross_product_matrix(a: Vector) -> Matrix {
+  Mat3 { x: vec3(0.0, a.z, -a.y), y: vec3(-a.z, 0.0, a.x), z: vec3(a.y, -a.x, 0.0) }
+}
+
 // Sylvester's criterion. It's false for a matrix that holds a NaN.
-fn is_positive_definite(matrix: Matrix) -> Bool {
+pub fn is_positive_definite(matrix: Matrix) -> Bool {
   matrix.x.x > 0.0
     and matrix.x.x * matrix.y.y > matrix.x.y * matrix.y.x
     and matrix.determinant() > 0.0

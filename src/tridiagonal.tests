@@ -1,10 +1,6 @@
 import random
 import vectors { vec3 }
-import ./samples { random_vector }
-
-fn random_matrix(edit rng: random.Rng) -> Matrix {
-  Mat3 { x: random_vector(edit rng), y: random_vector(edit rng), z: random_vector(edit rng) }
-}
+import ./samples { random_matrix, random_vector }
 
 test "the solution meets every equation" (seed: u16) {
   var rng = random.new(seed), rows = List<Row>()
