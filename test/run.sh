@@ -39,6 +39,22 @@ cmp one original
 cat one | expect_exit 0 "$PROGRAM" - -o rest.json
 expect_text rest.json '"status":"stable"'
 
+# Nor does a temporary copy, which is how a shell passes a long here-string.
+for name in - /dev/stdin; do
+  cp one copy
+  { rm copy; expect_exit 2 "$PROGRAM" $name -o one; } < copy
+done
+cmp one original
+
+# The groom that's mended on its way in isn't valid as it stands.
+sed 's/"mass"/"color": "red", "mass"/' one > colored
+sed 's/"color": "red", //' colored | expect_exit 2 "$PROGRAM" - -o colored
+expect_text colored '"color"'
+
+# This one isn't there yet when the command starts.
+{ sleep 0.3; cat one; } | tee late | expect_exit 2 "$PROGRAM" - -o late
+cmp late original
+
 # A list that can't be printed isn't a success.
 if [ -w /dev/full ]; then
   expect_exit 3 sh -c '"$PROGRAM" one -o rest.json > /dev/full'
