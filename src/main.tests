@@ -177,6 +177,21 @@ test "a groom that's piped in replaces an earlier output, or any other file" wit
   })
 }
 
+// Whatever a filter was given, it can turn into a valid groom.
+test "a groom that's piped in destroys nothing that the command didn't write" (
+  extra: Text,
+  position: u16,
+) with scenarios {
+  original = each("x", firm)
+  cut = Int(position) % (original.size + 1)
+  sculpted = original[..cut] + extra + original[cut..]
+  with_tool(() => {
+    write_file("a", sculpted)
+    expect run_command("- -o a", input: firm).exit_code == 2
+    expect read_file("a") == sculpted
+  })
+}
+
 test "a copy of a named groom may be replaced" with scenarios {
   with_tool(() => {
     write_file("a", firm)
