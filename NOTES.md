@@ -35,6 +35,6 @@
 - Points may be repeated, but a strand with all of its points in one place is refused.
 - A stiffness that's already above its `max_stiffness` is refused, and so is an unknown field. An
   output file is therefore refused as an input, and can't be corrected twice.
-- A pipe doesn't say which file it came from, so a groom that's piped in is refused if `--out` holds
-  any valid groom that has strands. A file that a filter converts or mends isn't recognized.
+- Standard input and pipes don't say which file their groom came from, so with those, `--out` has
+  to be new, empty or an earlier output. With a groom that's named, it may be any other file.
 - One bad strand refuses the whole file, and nothing is written.

@@ -1,5 +1,6 @@
 // The command: it reads the arguments and the files, and leaves the rest to the other modules.
 import cli
+import file_details
 import io
 import json
 import system
@@ -34,48 +35,55 @@ claim before io.save_or_print(path, _) {
 claim never uses files except [files.read, io.save_or_print]
 claim never uses io.save_or_print except [write_groom]
 
-// A groom with no strands doesn't count, since its output would read as a groom too.
-fn holds_sculpted_strands(path: Path) -> Bool {
+data Input {
+  bytes: List<u8>,
+  file: io.Stat?,  // the file that they were read from, if that's known
+  // Whether they may have come from some other file, as through a pipe or a temporary copy.
+  is_secondhand: Bool = true,
+}
+
+fn read_input(path: Path?) -> Input {
+  named = path else {
+    redirected = io.open_stdin() else return Input { bytes: io.read_stdin(), file: none }
+    return Input { bytes: redirected.read_all(), file: redirected.stat() }
+  }
+
+  var reader = io.reader(named)
+
+  // /dev/stdin can name a pipe, or a shell's temporary file, which is in no folder.
+  is_ordinary = file_details.metadata(named, follow: true) is some(details)
+    and details.kind is :file
+    and details.links > 0
+  Input { bytes: reader.read_all(), file: io.stat(named), is_secondhand: not is_ordinary }
+}
+
+fn is_empty_or_earlier_output(path: Path) -> Bool {
   claim if succeeds { io.read returned _ }  // A file that can't be read isn't taken to be safe.
 
   contents = io.read(path) catch e { fail Failure.write_failed("{e}") }
-  held = groom.parse(contents) catch _ { return false }
-  not held.strands.is_empty()
+  if contents.is_empty() { return true }
+  _ = json.decode_strict<CorrectedGroom>(contents) catch _ { return false }
+  true
 }
 
-fn refuse_to_overwrite(input: io.Stat?, out: Path) {
+fn refuse_to_overwrite(input: Input, out: Path) {
   output = io.stat(out) catch e { fail Failure.write_failed("{e}") }
   target = output else return
-  if input is some(sculpted) and sculpted.is_same_file(target) {
+  if input.file is some(sculpted) and sculpted.is_same_file(target) {
     fail Failure.bad_input("--out is the sculpted groom itself")
   }
 
-  // A pipe doesn't say where its bytes came from, as in `cat groom | hair-rest - -o groom`.
-  if input?.kind != some(:file) and target.kind is :file and holds_sculpted_strands(out) {
-    fail Failure.bad_input("--out holds a sculpted groom, which may be the input")
+  // A filter could have made the input from any file, as in `convert groom | hair-rest - -o groom`.
+  if input.is_secondhand and target.kind is :file and not is_empty_or_earlier_output(out) {
+    fail Failure.bad_input("--out isn't an earlier output, and may be where the input came from")
   }
-}
-
-// Reads the input, unless it's the file that the output would replace.
-fn read_input(path: Path?, out: Path) -> List<u8> {
-  if path is some(named) {
-    var input = io.reader(named)  // First, so that a missing input is reported as missing.
-    refuse_to_overwrite(io.stat(named), out)
-    return input.read_all()
-  }
-
-  redirected = io.open_stdin() else {
-    refuse_to_overwrite(none, out)
-    return io.read_stdin()
-  }
-
-  refuse_to_overwrite(redirected.stat(), out)
-  redirected.read_all()
 }
 
 fn read_groom(path: Path?, out: Path) -> Groom {
-  source = read_input(path, out) catch io.Error(e) { fail Failure.bad_input("{e}") }
-  groom.parse(source) catch e { fail Failure.bad_input("{e}") }
+  input = read_input(path) catch e { fail Failure.bad_input("{e}") }
+  sculpted = groom.parse(input.bytes) catch e { fail Failure.bad_input("{e}") }
+  refuse_to_overwrite(input, out)  // Only now, since `tee` may fill --out while the input is read.
+  sculpted
 }
 
 fn write_line(path: Path, line: Str) {

@@ -158,18 +158,14 @@ test "a groom that's piped in, even through a filter, replaces no sculpted groom
   input = each(firm, soft)
   with_tool(() => {
     expect run_command("- -o firm", input: input)
-      == refusal(2, "--out holds a sculpted groom, which may be the input")
+      == refusal(2, "--out isn't an earlier output, and may be where the input came from")
     expect read_file("firm") == firm
   })
 }
 
-test "a groom that's piped in replaces an earlier output, or any other file" with scenarios {
-  earlier = each(
-    "",
-    "notes",
-    corrected_spike("stable", `"stiffness":3`),
-    `{"gravity":[0,-1,0],"strands":[]}`,
-  )
+test "a groom that's piped in replaces an earlier output, or an empty file" with scenarios {
+  earlier =
+    each("", corrected_spike("stable", `"stiffness":3`), `{"gravity":[0,-1,0],"strands":[]}`)
   with_tool(() => {
     write_file("a", earlier)
     expect run_command("- -o a", input: firm).exit_code == 0
