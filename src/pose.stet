@@ -1,5 +1,4 @@
 // A rod in some pose: where its points are, what energy it has, and how that energy changes.
-import vectors { Vec3 }
 import extra/space { Mat3, Quat }
 import ./groom { Point, Vector }
 import ./rod { Rod }
