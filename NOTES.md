@@ -3,7 +3,9 @@
 ## Open questions
 - **Which simulator will load the strands?** The spec names none, so the files are JSON, and the
   physics is the rod that README.md describes. A rest shape is exact only for that rod. A simulator
-  that twists more easily than it bends, or pins the first segment, will settle a little differently.
+  that twists more easily than it bends will settle differently. One that pins the first segment
+  misses by far more than the tolerance: typically 4% of a strand's length with 32 points, and 14%
+  with 8. The command would need a pinned root of its own for such a simulator.
 - **Should every strand need some headroom?** A curl can have more than one shape to settle in, and
   which it falls into depends on the simulator's damping. The stability test tries three kinds, but
   no real swing. In a separate simulator, a curl that only just passed sometimes needed 2% more
@@ -14,6 +16,8 @@
 - **What should be written for a strand that is unstable even at its limit?** It's written as it was
   sculpted, with its own stiffness, and flagged. A rest shape that doesn't hold can flip the strand
   somewhere stranger than a plain droop.
+- **Should the output be able to go down a pipe?** With `--out /dev/stdout`, the list follows the
+  JSON on the same stream, so the whole isn't valid JSON. The list could go to standard error then.
 
 ## Rules that must always hold
 1. Every strand keeps its name, its place in the order and its number of points.

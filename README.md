@@ -17,7 +17,7 @@ Build it with `stet build -o tmp/hair-rest`. Then:
 | Argument | Meaning |
 |-|-|
 | `GROOM` | The sculpted strands, or `-` for standard input |
-| `-o`, `--out FILE` | Where to write the corrected strands |
+| `-o`, `--out FILE` | Where to write the corrected strands. After `-` or a pipe, it replaces only an earlier output |
 | `--nudge DEGREES` | How far the stability test turns each tip. It's 5 by default |
 | `--tolerance FRACTION` | How far a point may settle from its place, in strand lengths. It's 0.001 by default |
 
@@ -59,7 +59,7 @@ and each time lets it sink slowly until it stops. It also lets it go from its re
 since where a curl falls depends on what slows it: a drag on each segment's turning, friction in the
 joints, or air. Each time, every point has to settle within the tolerance of its sculpted place.
 
-On four cores, 5,000 strands of 32 points take about 10 seconds, and 100,000 a few minutes.
+On four cores, 5,000 strands of 32 points take about 10 seconds, and 100,000 about five minutes.
 Time grows in step with the points, except that rounding slows a single strand of over 60,000.
 
 ## What's proved and what's tested
@@ -92,7 +92,7 @@ rest shape.
   the energy unless it's tiny. The physics is compared with two plain simulations, and with the
   textbook answers for a cantilever's sag, a column that buckles under its own weight and a beam
   that rolls over sideways. It can't show that a strand would survive every larger push, the swing
-  of a real fall, or another kind of drag (see NOTES.md).
+  of a real fall, or a simulator with another kind of rod or drag (see NOTES.md).
 - That segments keep their lengths, and that a stiffened strand gets little more than it needs.
 - Reading the arguments and the groom, with their defaults, and which of 2 and 3 a failure exits
   with.
