@@ -11,11 +11,15 @@ pub type Point = [F64; 3]
 pub type Mass = F64 where it >= 0.0, "can't be negative"
 pub type Stiffness = F64 where it > 0.0, "must be more than 0"
 
+// It's read as a float, since many programs write 2 as 2.0.
+pub type WholeNumber = F64 where it == it.floor(), "must be a whole number"
+
 pub data Strand {
   name: Text,
   points: List<Point>,  // from the root to the tip
   mass: Mass? = none,   // of the whole strand
   point_masses: List<Mass>? = none,
+  pinned_points: WholeNumber? = none,
   stiffness: Stiffness,
   max_stiffness: Stiffness? = none,
 }
@@ -24,7 +28,10 @@ pub data Strand {
     length_of(points).is_finite(), "is too long to measure",
     (mass is none) != (point_masses is none), "needs either mass or point_masses, and not both",
     (point_masses?.size else points.size) == points.size, "needs as many point_masses as points",
+    can_pin(pinned_points else 1.0, points), "needs pinned_points from 1 to its number of points",
     stiffness <= (max_stiffness else stiffness), "has a stiffness above its max_stiffness"
+
+fn can_pin(count: F64, points: [Point]) -> Bool { 1.0 <= count <= F64(points.size) }
 
 pub data Groom { gravity: Point = [0.0, -9.81, 0.0], strands: List<Strand> }
 
@@ -32,6 +39,26 @@ Groom is Json
 
 // Unknown fields are refused, so that a misspelled max_stiffness or gravity isn't ignored.
 pub fn parse(source: [u8]) -> Groom { json.decode_strict<Groom>(source, accepts_non_finite: false) }
+
+// How many points, from the root, are held where they were sculpted.
+pub fn Strand.pinned_count(self) -> Size {
+  claim 1 <= result <= @points.size
+
+  (@pinned_points else 1.0).to_int(1, @points.size) else panic("a strand's pins are in range")
+}
+
+// There's a joint at every point but the tip. The first that can bend is at the last pinned point.
+pub fn Strand.first_free_joint(self) -> Size { @pinned_count() - 1 }
+
+pub fn Strand.pins(self) -> [Point] { @points[..@pinned_count()] }
+
+// There are as many points as the strand has, and the root and each other pinned one are exactly
+// where they were sculpted.
+pub spec fn keeps_pins(strand: Strand, points: [Point]) -> Bool {
+  points.size == strand.points.size
+    and identical(points[0], strand.points[0])
+    and every i in 0..strand.pinned_count() { identical(points[i], strand.points[i]) }
+}
 
 // The most that the artist allows. A strand that gives no limit mustn't be stiffened at all.
 pub fn Strand.stiffness_limit(self) -> Stiffness { @max_stiffness else @stiffness }

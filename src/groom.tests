@@ -69,3 +69,16 @@ test "masses that don't fit the points are refused" {
   expect refusal_of(`"point_masses": [1, -1], ` + others)
     == `"strands[0].point_masses[1]": can't be negative`
 }
+
+test "just the root is pinned, unless a strand asks for more" {
+  (field, count) = each(("", 1), (`"pinned_points": 2, `, 2), (`"pinned_points": 2.0, `, 2))
+  groom = parse(groom_with(field + `"mass": 1, "stiffness": 1, ` + two_points))
+  expect groom.strands[0].pinned_count() == count
+}
+
+test "pins that don't fit the points are refused" {
+  others = `"mass": 1, "stiffness": 1, ` + two_points + `, "pinned_points": `
+  expect refusal_of(others + each("-1", "0", "3", "1e30"))
+    == `"strands[0]": needs pinned_points from 1 to its number of points`
+  expect refusal_of(others + "1.5") == `"strands[0].pinned_points": must be a whole number`
+}

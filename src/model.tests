@@ -8,18 +8,21 @@ fn vectors_of(points: [Point]) -> List<Vec3<F64>> {
   points.map(point => vec3(point[0], point[1], point[2]))
 }
 
-// Returns the bend that gravity's torque asks of each joint, when the points are at `loaded`.
+// Returns the bend that gravity's torque asks of each joint, when the points are at `loaded`. A
+// joint between pinned points, or between them and the scalp, doesn't bend.
 fn bends_asked(
   rest_points: [Point],
   loaded: [Point],
   masses: [F64],
   stiffness: F64,
   gravity: Point,
+  pinned: Int,
 ) -> List<Vec3<F64>> {
   (rest, points) = (vectors_of(rest_points), vectors_of(loaded))
   pull = vec3(gravity[0], gravity[1], gravity[2])
   List.filled_by(rest.size - 1, joint => {
     var torque = Vec3<F64>.zero()
+    if joint + 1 < pinned { return torque }
     for i in joint + 1..points.size {
       torque += (points[i] - points[joint]).cross(pull * masses[i])
     }
@@ -49,8 +52,9 @@ pub fn bent_by_weight(
   masses: [F64],
   stiffness: F64,
   gravity: Point,
+  pinned: Int = 1,
 ) -> List<Point> {
-  bent(rest_points, bends_asked(rest_points, loaded, masses, stiffness, gravity))
+  bent(rest_points, bends_asked(rest_points, loaded, masses, stiffness, gravity, pinned))
 }
 
 // Returns where a strand with this rest shape hangs. Each round works out the torque at every joint
@@ -61,6 +65,7 @@ pub fn hang(
   masses: [F64],
   stiffness: F64,
   gravity: Point,
+  pinned: Int = 1,
   rate: F64 = 0.2,
 ) -> List<Point> {
   var points = copy rest_points, bends = List.filled(rest_points.size - 1, Vec3<F64>.zero())
@@ -68,7 +73,7 @@ pub fn hang(
   // A strand that's close to toppling takes very many rounds.
   for _ in 0..2_000_000 {
     var is_still = true
-    for joint, asked in bends_asked(rest_points, points, masses, stiffness, gravity) {
+    for joint, asked in bends_asked(rest_points, points, masses, stiffness, gravity, pinned) {
       change = asked - bends[joint]
       bends[joint] += change * rate
       if not (change.length() < 1e-13) { is_still = false }
@@ -111,6 +116,7 @@ fn turns_in_air(
   lacks: [Vec3<F64>],
   stiffness: F64,
   drag_per_length: F64,
+  pinned: Int,
 ) -> List<Vec3<F64>> {
   points = vectors_of(loaded)
   shares = List.filled_by(points.size, i => {
@@ -118,11 +124,13 @@ fn turns_in_air(
     ((points[i] - before).length() + (after - points[i]).length()) / 2.0
   })
 
-  // There's an unknown for each joint and axis. These say how it moves each point.
+  // There's an unknown for each joint and axis. These say how it moves each point, which is not
+  // at all if that would turn a pinned segment.
   size = lacks.size * 3
   moves = List.filled_by(size, unknown => {
     joint = unknown / 3
-    List.filled_by(points.size, i => axes[unknown % 3].cross(points[max(i, joint)] - points[joint]))
+    axis = if joint + 1 < pinned { Vec3<F64>.zero() } else { axes[unknown % 3] }
+    List.filled_by(points.size, i => axis.cross(points[max(i, joint)] - points[joint]))
   })
 
   turns = solution_of(List.filled_by(size, row => {
@@ -143,20 +151,26 @@ fn turns_in_air(
 }
 
 // Returns where a strand with this rest shape hangs, if it sinks there through thick air.
-pub fn sink(rest_points: [Point], masses: [F64], stiffness: F64, gravity: Point) -> List<Point> {
+pub fn sink(
+  rest_points: [Point],
+  masses: [F64],
+  stiffness: F64,
+  gravity: Point,
+  pinned: Int = 1,
+) -> List<Point> {
   // In free fall, the strand would move a hundredth of its length in each round.
   length = groom.length_of(rest_points)
   drag_per_length = masses.sum() * vectors_of([gravity])[0].length() / (0.01 * length * length)
 
   var points = copy rest_points, bends = List.filled(rest_points.size - 1, Vec3<F64>.zero())
   for _ in 0..200_000 {
-    asked = bends_asked(rest_points, points, masses, stiffness, gravity)
+    asked = bends_asked(rest_points, points, masses, stiffness, gravity, pinned)
     lacks = List.filled_by(bends.size, joint => asked[joint] - bends[joint])
     if lacks.all(lack => lack.length() < 1e-5) { return points }
 
     // A turn carries all the joints beyond it around too.
     var carried = Quat<F64>.identity()
-    for joint, turn in turns_in_air(points, lacks, stiffness, drag_per_length) {
+    for joint, turn in turns_in_air(points, lacks, stiffness, drag_per_length, pinned) {
       before = carried
       carried = Quat.from_rotation_vector(turn).times(carried)
       bend = carried.times(Quat.from_rotation_vector(bends[joint])).times(before.inverse())

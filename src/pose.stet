@@ -14,11 +14,13 @@ pub fn turned(pose: Pose, turns: [Vector]) -> Pose {
   List.filled_by(pose.size, i => Quat.from_rotation_vector(turns[i]).times(pose[i]))
 }
 
-// Returns where the rod's points are in the scene.
-pub fn points_of(rest: Rod, pose: Pose, root: Point) -> List<Point> {
-  claim result.size == rest.segments.size + 1
+// Returns where the strand's points are in the scene, starting with the pinned ones.
+pub fn points_of(rest: Rod, pose: Pose, pins: [Point]) -> List<Point> {
+  require pins.size > 0
 
-  var points: List<Point> = [root], position = groom.vector_of(root)
+  claim result.size == pins.size + rest.segments.size
+
+  var points = copy pins, position = groom.vector_of(pins[pins.size - 1])
   for i, segment in rest.segments {
     position += pose[i].rotate(segment.span) * rest.length
     points.push(groom.point_of(position))

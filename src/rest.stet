@@ -32,15 +32,14 @@ fn bends_under_gravity(sculpted: Rod) -> List<Vector>? {
 // Returns none if the strand is too soft to have a rest shape. Otherwise the sculpted shape is in
 // balance, but the balance needn't be stable.
 pub fn rest_shape(strand: Strand, stiffness: Stiffness, gravity: Point) -> RestShape? {
-  // The rest shape has as many points as the strand, and the very same root.
-  claim if result is some(shape) {
-    shape.points.size == strand.points.size and identical(shape.points[0], strand.points[0])
-  }
+  // The rest shape has as many points as the strand, and the very same pinned ones.
+  claim if result is some(shape) { groom.keeps_pins(strand, shape.points) }
 
   bends = try bends_under_gravity(Rod(strand, strand.points, stiffness, gravity))
-  var points: List<Point> = [strand.points[0]], sculpted_pose: Pose = []
-  var position = groom.vector_of(strand.points[0]), sag = Quat<F64>.identity()
-  for i, segment in groom.segments_of(strand.points) {
+  free_points = strand.points[strand.first_free_joint()..]
+  var points = copy strand.pins(), sculpted_pose: Pose = []
+  var position = groom.vector_of(free_points[0]), sag = Quat<F64>.identity()
+  for i, segment in groom.segments_of(free_points) {
     sag = Quat.from_rotation_vector(bends[i]).times(sag)
     position += sag.inverse().rotate(segment)
     points.push(groom.point_of(position))

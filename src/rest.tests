@@ -1,4 +1,4 @@
-import ./samples { are_near, curly, down, sideways, straight, up }
+import ./samples { are_near, curly, down, pinned, sideways, straight, up }
 
 fn rest_of(strand: Strand, gravity: Point = down) -> List<Point> {
   rest_shape(strand, strand.stiffness, gravity)?.points else panic("the strand has no rest shape")
@@ -47,4 +47,14 @@ test "repeated points change nothing" {
   repeated = Strand { ..strand, points: repeats.map(i => strand.points[i]) }
   rest = rest_of(strand)
   expect are_near(rest_of(repeated), repeats.map(i => rest[i]), 1e-8)
+}
+
+test "the joint at the last pinned point has its usual spring" {
+  // A quarter of the weight is half a unit from that joint, which is half a unit long.
+  angle = 0.25 * 0.5 / (0.125 / 0.5)
+  expect are_near(
+    rest_of(pinned(2, straight(sideways, 2, 0.125))),
+    [[0.0, 0.0, 0.0], [0.5, 0.0, 0.0], [0.5 + angle.cos() / 2.0, angle.sin() / 2.0, 0.0]],
+    1e-15,
+  )
 }

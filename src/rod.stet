@@ -1,8 +1,9 @@
 // The physical model of a strand: rigid segments, joined by springs that resist bending and
-// twisting alike. The first spring joins the first segment to the scalp.
+// twisting alike. Only the strand's free part has segments here. The first spring joins that to the
+// pinned part, or to the scalp.
 //
-// A rod is measured in units that make its length and its stiffness 1, so that the solvers'
-// thresholds mean the same in every scene.
+// A rod is measured in units that make the whole strand's length and its stiffness 1, so that the
+// solvers' thresholds mean the same in every scene.
 import ./groom { Point, Stiffness, Strand, Vector }
 
 // A joint between repeated points would be infinitely stiff. It's given this length instead, which
@@ -16,19 +17,22 @@ pub data Segment {
 }
 
 pub data Rod {
-  length: F64,  // in the scene's units
+  length: F64,      // of the whole strand, in the scene's units
+  free_share: F64,  // how much of that length is beyond the pins
   segments: List<Segment>,
 }
 
-// Returns the rod that runs through `points`, with the strand's mass.
+// Returns the rod that runs through `points`, with the strand's mass and its pins.
 pub fn Rod.new(strand: Strand, points: [Point], stiffness: Stiffness, gravity: Point) -> Rod {
   require points.size == strand.points.size
 
+  first = strand.first_free_joint()
   length = groom.length_of(points)
   spans = groom.segments_of(points).map(segment => segment / length)
   masses = strand.mass_at_each_point()
   var segments = List<Segment>(), carried = 0.0
-  for i, span in reverse spans {
+  for i in reverse first..spans.size {
+    span = spans[i]
     carried += masses[i + 1]
 
     // A joint stands for the bending of half a segment on either side.
@@ -42,5 +46,5 @@ pub fn Rod.new(strand: Strand, points: [Point], stiffness: Stiffness, gravity: P
   }
 
   segments.reverse()
-  Rod { length, segments }
+  Rod { length, free_share: groom.length_of(points[first..]) / length, segments }
 }

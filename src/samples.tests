@@ -58,6 +58,10 @@ pub fn ringlet(seed: u8, stiffness: Stiffness) -> Strand {
   Strand { name: "ringlet {seed}", points, mass: 1.0, stiffness }
 }
 
+pub fn pinned(count: Int, take strand: Strand) -> Strand {
+  Strand { ..strand, pinned_points: F64(count) }
+}
+
 pub fn are_near(a: [Point], b: [Point], tolerance: F64) -> Bool {
   a.size == b.size and every i in 0..a.size {
     (groom.vector_of(a[i]) - groom.vector_of(b[i])).length() <= tolerance

@@ -69,7 +69,9 @@ fn turns_against(
     :joints => tridiagonal.solve(with_drag_in_joints(drag, rest, equations), 0.0)
     :air => {
       spans = List.filled_by(current.size, i => current[i].rotate(rest.segments[i].span))
-      air.solve(equations, per_segment * spin_drag, spans, drag)
+
+      // The air's torque goes with the cube of the free length, and the segments' mustn't drown it.
+      air.solve(equations, per_segment * spin_drag * rest.free_share.powi(3), spans, drag)
     }
   }
 

@@ -19,6 +19,7 @@ pub data CorrectedStrand {
   status: Status,
   mass: Mass? = none,
   point_masses: List<Mass>? = none,
+  pinned_points: Int? = none,  // left out if only the root is pinned
   stiffness: Stiffness,
   needed_stiffness: Stiffness? = none,  // a limit at which an unstable strand would hold
   rest_points: List<Point>,
@@ -28,11 +29,12 @@ pub data CorrectedGroom { gravity: Point, strands: List<CorrectedStrand> }
 
 pub CorrectedGroom is Json
 
-// A strand keeps its name, its number of points, its root and its masses.
+// A strand keeps its name, its number of points, its pins and its masses.
 spec fn is_same_strand(sculpted: Strand, corrected: CorrectedStrand) -> Bool {
   corrected.name == sculpted.name
-    and corrected.rest_points.size == sculpted.points.size
-    and identical(corrected.rest_points[0], sculpted.points[0])
+    and groom.keeps_pins(sculpted, corrected.rest_points)
+    and (corrected.pinned_points else 1) == sculpted.pinned_count()
+    and corrected.pinned_points != 1
     and identical(corrected.mass, sculpted.mass)
     and identical(corrected.point_masses, sculpted.point_masses)
 }
@@ -117,6 +119,7 @@ fn correct_strand(strand: Strand, conditions: Conditions) -> CorrectedStrand {
     status: :unstable,
     mass: strand.mass,
     point_masses: strand.point_masses,
+    pinned_points: if strand.pinned_count() > 1 { strand.pinned_count() } else { none },
     stiffness: strand.stiffness,
     rest_points: strand.points,
   }

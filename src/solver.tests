@@ -1,6 +1,8 @@
 import random
 import ./model
-import ./samples { are_near, curly, down, random_vector, ringlet, sideways, straight, up, usual }
+import ./samples {
+  are_near, curly, down, pinned, random_vector, ringlet, sideways, straight, up, usual,
+}
 
 test "a strand that holds is given its rest shape" {
   strand = Strand { ..straight(sideways, 4, 1.0), max_stiffness: 5.0 }
@@ -153,5 +155,18 @@ test "a curl falls into its sculpted shape, whether its joints or the air slow i
   (rest, masses) = (corrected.rest_points, strand.mass_at_each_point())
   hung = model.hang(rest, masses, corrected.stiffness, down, rate: 0.01)
   sunk = model.sink(rest, masses, corrected.stiffness, down)
+  expect are_near(hung, strand.points, 1e-9) and are_near(sunk, strand.points, 1e-3)
+}
+
+test "a pinned curl falls into its sculpted shape, with the pins that are written" (seed: u8) {
+  count = 2 + Int(seed) % 5
+  strand = pinned(count, Strand { ..ringlet(seed, 1e-5), max_stiffness: 1.0 })
+  corrected = correct_strand(strand, usual)
+  expect corrected.status == :stiffened and corrected.pinned_points == count
+  expect corrected.rest_points[..count] == strand.points[..count]
+
+  (rest, masses) = (corrected.rest_points, strand.mass_at_each_point())
+  hung = model.hang(rest, masses, corrected.stiffness, down, count, rate: 0.01)
+  sunk = model.sink(rest, masses, corrected.stiffness, down, count)
   expect are_near(hung, strand.points, 1e-9) and are_near(sunk, strand.points, 1e-3)
 }

@@ -42,7 +42,7 @@ spec fn comes_back(
   tolerance: F64,
 ) -> Bool {
   settle.settle(rod, start, damping) is some(settled)
-    and is_in_place(strand, pose.points_of(rod, settled, strand.points[0]), tolerance)
+    and is_in_place(strand, pose.points_of(rod, settled, strand.pins()), tolerance)
 }
 
 spec fn comes_back_from_nudge(
@@ -92,13 +92,14 @@ pub spec fn is_too_soft(strand: Strand, stiffness: Stiffness, conditions: Condit
   not holds_its_shape(strand, shape.points, stiffness, conditions)
 }
 
-// Bends a pose about the axis, evenly from the root to the tip.
+// Bends a pose about the axis, evenly from the last pinned point to the tip.
 fn nudged(rod: Rod, start: Pose, axis: Vector, nudge: Degrees) -> Pose {
+  if rod.free_share == 0.0 { return start }
   turn_at_tip = axis * (nudge.to_radians() / axis.length())
   var turns = List<Vector>(), distance = 0.0
   for segment in rod.segments {
     distance += segment.span.length()
-    turns.push(turn_at_tip * distance)
+    turns.push(turn_at_tip * (distance / rod.free_share))
   }
 
   pose.turned(start, turns)
@@ -144,7 +145,7 @@ fn settles_in_place(
   claim result == comes_back(strand, rod, start, damping, tolerance)
 
   settled = settle.settle(rod, start, damping) else return false
-  drift(strand, pose.points_of(rod, settled, strand.points[0])) <= tolerance
+  drift(strand, pose.points_of(rod, settled, strand.pins())) <= tolerance
 }
 
 fn survives_nudges(strand: Strand, rod: Rod, sculpted: Pose, conditions: Conditions) -> Bool {
@@ -166,10 +167,7 @@ pub fn stable_rest_points(
   stiffness: Stiffness,
   conditions: Conditions,
 ) -> List<Point>? {
-  claim if result is some(points) {
-    points.size == strand.points.size and identical(points[0], strand.points[0])
-  }
-
+  claim if result is some(points) { groom.keeps_pins(strand, points) }
   claim if result is some(points) { holds_its_shape(strand, points, stiffness, conditions) }
   claim if result is none { is_too_soft(strand, stiffness, conditions) }
 

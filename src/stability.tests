@@ -1,5 +1,6 @@
+import ./groom { Mass }
 import ./model
-import ./samples { are_near, curly, down, sideways, straight, up, usual }
+import ./samples { are_near, curly, down, pinned, sideways, straight, up, usual }
 
 fn holds(strand: Strand, conditions: Conditions = usual) -> Bool {
   stable_rest_points(strand, strand.stiffness, conditions) is not none
@@ -70,7 +71,7 @@ test "a nudge turns the tip by its angle, and the rest in proportion" {
   start = nudged(rod, shape.sculpted_pose, vec3(0.0, 0.0, 2.0), 90.0)
   side = F64(0.125).sqrt()
   expect are_near(
-    pose.points_of(rod, start, strand.points[0]),
+    pose.points_of(rod, start, strand.pins()),
     [[0.0, 0.0, 0.0], [side, side, 0.0], [side, side + 0.5, 0.0]],
     1e-15,
   )
@@ -79,13 +80,13 @@ test "a nudge turns the tip by its angle, and the rest in proportion" {
 test "a strand is let go within a hundredth of a degree of its rest shape" (seed: u16) {
   strand = curly(seed, 1.0)
   rod = Rod(strand, strand.points, 1.0, down)
-  expect drift(strand, pose.points_of(rod, released(rod), strand.points[0])) < 0.000175
+  expect drift(strand, pose.points_of(rod, released(rod), strand.pins())) < 0.000175
 }
 
 test "a strand that's let go upright is tilted enough to topple" {
   strand = straight(up, 1, 1.0)
   rod = Rod(strand, strand.points, 1.0, down)
-  expect drift(strand, pose.points_of(rod, released(rod), strand.points[0])) > 0.0001
+  expect drift(strand, pose.points_of(rod, released(rod), strand.pins())) > 0.0001
 }
 
 test "repeated points don't change the verdict" {
@@ -163,8 +164,9 @@ test "a curl doesn't hold if it falls elsewhere only with drag in its joints" {
   expect falls_in_turn(strand) == [true, false, true] and not holds(strand)
 }
 
-test "a curl doesn't hold if it falls elsewhere only through air" {
-  points: List<Point> = [
+const air_curl = Strand {
+  name: "curl",
+  points: [
     [0.0, 0.0, 0.0],
     [0.037, -0.005, 0.0],
     [0.054, -0.028, 0.023],
@@ -173,10 +175,27 @@ test "a curl doesn't hold if it falls elsewhere only through air" {
     [0.016, -0.112, 0.009],
     [0.039, -0.138, -0.004],
     [0.059, -0.165, 0.012],
-  ]
+  ],
+  mass: 1.7e-6 * 9.81,
+  stiffness: 8e-9,
+}
 
-  strand = Strand { name: "curl", points, mass: 1.7e-6 * 9.81, stiffness: 8e-9 }
-  expect falls_in_turn(strand) == [true, true, false] and not holds(strand)
+test "a curl doesn't hold if it falls elsewhere only through air" {
+  expect falls_in_turn(air_curl) == [true, true, false] and not holds(air_curl)
+}
+
+test "a curl falls the same ways at the end of a long pinned part" {
+  // The repeated root gives the first free joint the length that it has at the scalp.
+  lead: List<Point> = [[-each(0.1, 10.0), 0.0, 0.0], [0.0, 0.0, 0.0]]
+  weightless: List<Mass> = [0.0, 0.0]
+  strand = pinned(3, Strand {
+    ..air_curl,
+    points: lead + air_curl.points,
+    mass: none,
+    point_masses: weightless + air_curl.mass_at_each_point(),
+  })
+
+  expect falls_in_turn(strand) == [true, true, false]
 }
 
 // Its rest shape loops upward, and takes many steps to fall.
@@ -189,4 +208,38 @@ test "a meter of limp hair that hangs from a bend holds" {
   }
 
   expect holds(Strand { name: "long", points, mass: 6.5e-6 * 9.81, stiffness: 8e-9 })
+}
+
+test "a column that's pinned to half its height holds eight times Greenhill's load" {
+  // The first free joint takes in half of a pinned segment, so the free part is 0.5025 long.
+  stiffness = F64(0.5025).powi(3) / 7.837
+  expect holds(pinned(101, straight(up, 200, stiffness * 1.001)))
+  expect not holds(pinned(101, straight(up, 200, stiffness * 0.999)))
+}
+
+test "a nudge bends only the free part, and still turns the tip by its angle" {
+  strand = pinned(3, straight([2.0, 0.0, 0.0], 4, 1.0))
+  rod = Rod(strand, strand.points, 1.0, down)
+  start = nudged(rod, [Quat.identity(), Quat.identity()], vec3(0.0, 0.0, 2.0), 90.0)
+  side = F64(0.125).sqrt()
+  expect are_near(
+    pose.points_of(rod, start, strand.pins()),
+    strand.points[..3] + [[1.0 + side, side, 0.0], [1.0 + side, side + 0.5, 0.0]],
+    1e-15,
+  )
+}
+
+test "the tolerance is a fraction of the whole strand, however much of it is pinned" {
+  // The last tenth of it falls over, which moves the tip by almost two tenths.
+  strand = pinned(10, straight(up, 10, 1e-6))
+  expect not holds(strand, Conditions { ..usual, tolerance: 0.19 })
+  expect holds(strand, Conditions { ..usual, tolerance: 0.21 })
+}
+
+test "a strand with nothing left to bend holds" {
+  limp = straight(each(up, sideways), 2, 1e-9)
+  strand =
+    pinned(each(3, 4, 5), Strand { ..limp, points: [0, 1, 2, 2, 2].map(i => limp.points[i]) })
+  expect stable_rest_points(strand, 1e-9, Conditions { ..usual, tolerance: 5e-324 })
+    == strand.points
 }
