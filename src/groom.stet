@@ -33,12 +33,40 @@ pub data Strand {
 
 fn can_pin(count: F64, points: [Point]) -> Bool { 1.0 <= count <= F64(points.size) }
 
-pub data Groom { gravity: Point = [0.0, -9.81, 0.0], strands: List<Strand> }
+pub data Groom { gravity: Point, strands: List<Strand> }
 
-Groom is Json
+// A groom as it's written, before its pins are handed to the strands that give none.
+data GroomFile {
+  gravity: Point = [0.0, -9.81, 0.0],
+  pinned_points: WholeNumber? = none,
+  strands: List<Strand>,
+}
+
+GroomFile is Json
 
 // Unknown fields are refused, so that a misspelled max_stiffness or gravity isn't ignored.
-pub fn parse(source: [u8]) -> Groom { json.decode_strict<Groom>(source, accepts_non_finite: false) }
+pub fn parse(source: [u8]) -> Groom {
+  file = json.decode_strict<GroomFile>(source, accepts_non_finite: false)
+  var strands = take file.strands
+  if file.pinned_points is some(count) { pin_by_default(edit strands, count) }
+  Groom { gravity: file.gravity, strands }
+}
+
+pub data PinsDoNotFit { index: Size }
+
+PinsDoNotFit is Shown {
+  fn text(self) -> LogLine {
+    "\"strands[{@index}]\": needs the groom's pinned_points to be from 1 to its number of points"
+  }
+}
+
+fn pin_by_default(edit strands: [Strand], count: WholeNumber) {
+  for i, edit strand in strands {
+    if strand.pinned_points is not none { continue }
+    if not can_pin(count, strand.points) { fail PinsDoNotFit { index: i } }
+    strand.pinned_points = count
+  }
+}
 
 // How many points, from the root, are held where they were sculpted.
 pub fn Strand.pinned_count(self) -> Size {

@@ -82,3 +82,19 @@ test "pins that don't fit the points are refused" {
     == `"strands[0]": needs pinned_points from 1 to its number of points`
   expect refusal_of(others + "1.5") == `"strands[0].pinned_points": must be a whole number`
 }
+
+// The first strand has three points and gives no pins. The second has two, and pins its root.
+fn pins_with_default(count: Str) -> List<Int> {
+  physics = `"name": "a", "mass": 1, "stiffness": 1, `
+  long = physics + `"points": [[0, 0, 0], [1, 0, 0], [2, 0, 0]]`
+  short = physics + two_points + `, "pinned_points": 1`
+  source = `{"pinned_points": ` + count + `, "strands": [{` + long + "}, \{" + short + "}]}"
+  parse(source).strands.map(strand => strand.pinned_count())
+}
+
+test "the groom's pins go to the strands that give none, and have to fit only those" {
+  expect pins_with_default("3") == [3, 1]
+  expect pins_with_default(each("0", "4")) fails PinsDoNotFit { index: 0 }
+  expect pins_with_default("1.5") fails json.Error { path: "pinned_points", .. }
+  expect parse(`{"pinned_points": 0, "strands": []}`).strands.is_empty()
+}

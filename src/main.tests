@@ -252,3 +252,53 @@ test "damaged input is refused or solved, and doesn't hang" (position: u16, new_
   )
   expect count == sculpted.strands.size
 }
+
+// A groom under a gravity of 1. Each item has one strand's fields.
+fn groom_of(strands: [Text], fields: Str = "") -> Text {
+  objects = strands.map(strand => "\{{strand}}")
+  `{"gravity": [0, -1, 0], ` + fields + `"strands": [` + objects.join(", ") + "]}"
+}
+
+fn written_strands() -> List<solver.CorrectedStrand> {
+  json.decode<CorrectedGroom>(read_file("a") else panic("there's no output")).strands
+}
+
+// Two upright segments. They stand if both joints have a stiffness of over 2.
+const column = `"points": [[0, 0, 0], [0, 1, 0], [0, 2, 0]], "point_masses": [0, 1, 1], `
+
+test "strands take the groom's pins or their own, which are written if above 1" with scenarios {
+  strands = [
+    column + `"name": "held", "stiffness": 1.5`,
+    column + `"name": "loose", "stiffness": 1.5, "max_stiffness": 2.1, "pinned_points": 1`,
+    column + `"name": "clipped", "stiffness": 0.001, "pinned_points": 3`,
+  ]
+
+  with_tool(() => {
+    write_file("groom", groom_of(strands, `"pinned_points": 2, `))
+    stdout = """
+      index  strand  status     stiffness  limit  needs
+          1  loose   stiffened  1.5        2.1    2.1
+      3 strands: 2 stable, 1 stiffened, 0 unstable
+
+      """
+    expect run_command("groom --out a") == CommandResult { stdout }
+    expect written_strands().map(strand => strand.pinned_points) == [2, none, 3]
+  })
+}
+
+test "a strand that's too short for the groom's pins is refused" with scenarios {
+  strands: List<Text> = [
+    `"name": "long", "points": [[0, 0, 0], [0, 1, 0], [0, 2, 0], [0, 3, 0]], `
+      + `"point_masses": [0, 1, 1, 1], "stiffness": 9`,
+    `"name": "short", "points": [[0, 0, 0], [0, 1, 0]], "point_masses": [0, 1], "stiffness": 9`,
+  ]
+
+  with_tool(() => {
+    write_file("groom", groom_of(strands, `"pinned_points": 3, `))
+    expect run_command("groom --out a") == refusal(
+      2,
+      `"strands[1]": needs the groom's pinned_points to be from 1 to its number of points`,
+    )
+    expect read_file("a") is none
+  })
+}
