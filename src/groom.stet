@@ -11,6 +11,16 @@ pub type Point = [F64; 3]
 pub type Mass = F64 where it >= 0.0, "can't be negative"
 pub type Stiffness = F64 where it > 0.0, "must be more than 0"
 
+// One stiffness for every joint, or one for each, starting with the scalp's.
+pub type PerJoint = uniform(Stiffness) | listed(List<Stiffness>)
+
+pub fn PerJoint.at(self, joint: Size) -> Stiffness {
+  match self {
+    :uniform(stiffness) => stiffness
+    :listed(stiffnesses) => stiffnesses[joint]
+  }
+}
+
 // It's read as a float, since many programs write 2 as 2.0.
 pub type WholeNumber = F64 where it == it.floor(), "must be a whole number"
 
@@ -75,8 +85,17 @@ pub fn Strand.pinned_count(self) -> Size {
   (@pinned_points else 1.0).to_int(1, @points.size) else panic("a strand's pins are in range")
 }
 
-// There's a joint at every point but the tip. The first that can bend is at the last pinned point.
+// There's a joint at every point but the tip.
+pub fn Strand.joint_count(self) -> Size { @points.size - 1 }
+
+// The first joint that can bend is at the last pinned point.
 pub fn Strand.first_free_joint(self) -> Size { @pinned_count() - 1 }
+
+// Returns the stiffness of each joint that can bend.
+pub fn Strand.free_joints(self, stiffness: PerJoint) -> List<Stiffness> {
+  first = @first_free_joint()
+  List.filled_by(@joint_count() - first, i => stiffness.at(first + i))
+}
 
 pub fn Strand.pins(self) -> [Point] { @points[..@pinned_count()] }
 

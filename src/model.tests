@@ -2,10 +2,17 @@
 // with the solvers: it works in the scene's units, on points, and has no energy or Newton steps.
 import vectors { Vec3, vec3 }
 import extra/space { Quat }
-import ./groom { Point }
+import ./groom { PerJoint, Point }
 
 fn vectors_of(points: [Point]) -> List<Vec3<F64>> {
   points.map(point => vec3(point[0], point[1], point[2]))
+}
+
+fn stiffness_of(joint: Int, stiffness: PerJoint) -> F64 {
+  match stiffness {
+    :uniform(same) => same
+    :listed(list) => list[joint]
+  }
 }
 
 // Returns the bend that gravity's torque asks of each joint, when the points are at `loaded`. A
@@ -14,7 +21,7 @@ fn bends_asked(
   rest_points: [Point],
   loaded: [Point],
   masses: [F64],
-  stiffness: F64,
+  stiffness: PerJoint,
   gravity: Point,
   pinned: Int,
 ) -> List<Vec3<F64>> {
@@ -29,7 +36,7 @@ fn bends_asked(
 
     before = (rest[joint] - rest[max(joint - 1, 0)]).length()
     after = (rest[joint + 1] - rest[joint]).length()
-    torque * ((before + after) / 2.0 / stiffness)
+    torque * ((before + after) / 2.0 / stiffness_of(joint, stiffness))
   })
 }
 
@@ -50,7 +57,7 @@ pub fn bent_by_weight(
   rest_points: [Point],
   loaded: [Point],
   masses: [F64],
-  stiffness: F64,
+  stiffness: PerJoint,
   gravity: Point,
   pinned: Int = 1,
 ) -> List<Point> {
@@ -63,7 +70,7 @@ pub fn bent_by_weight(
 pub fn hang(
   rest_points: [Point],
   masses: [F64],
-  stiffness: F64,
+  stiffness: PerJoint,
   gravity: Point,
   pinned: Int = 1,
   rate: F64 = 0.2,
@@ -114,7 +121,7 @@ const axes: [Vec3<F64>; 3] = [vec3(1.0, 0.0, 0.0), vec3(0.0, 1.0, 0.0), vec3(0.0
 fn turns_in_air(
   loaded: [Point],
   lacks: [Vec3<F64>],
-  stiffness: F64,
+  stiffness: PerJoint,
   drag_per_length: F64,
   pinned: Int,
 ) -> List<Vec3<F64>> {
@@ -134,7 +141,7 @@ fn turns_in_air(
   })
 
   turns = solution_of(List.filled_by(size, row => {
-    spring = stiffness / shares[row / 3]
+    spring = stiffness_of(row / 3, stiffness) / shares[row / 3]
     var equation = List.filled(size, 0.0)
     equation[row] = spring
     for column in 0..size {
@@ -154,7 +161,7 @@ fn turns_in_air(
 pub fn sink(
   rest_points: [Point],
   masses: [F64],
-  stiffness: F64,
+  stiffness: PerJoint,
   gravity: Point,
   pinned: Int = 1,
 ) -> List<Point> {

@@ -5,7 +5,7 @@
 import math { pi }
 import vectors { Vec3 }
 import extra/space { Quat }
-import ./groom { Point, Stiffness, Strand, Vector }
+import ./groom { PerJoint, Point, Strand, Vector }
 import ./pose { Pose }
 import ./rod { Rod }
 
@@ -31,7 +31,7 @@ fn bends_under_gravity(sculpted: Rod) -> List<Vector>? {
 
 // Returns none if the strand is too soft to have a rest shape. Otherwise the sculpted shape is in
 // balance, but the balance needn't be stable.
-pub fn rest_shape(strand: Strand, stiffness: Stiffness, gravity: Point) -> RestShape? {
+pub fn rest_shape(strand: Strand, stiffness: PerJoint, gravity: Point) -> RestShape? {
   // The rest shape has as many points as the strand, and the very same pinned ones.
   claim if result is some(shape) { groom.keeps_pins(strand, shape.points) }
 

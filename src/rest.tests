@@ -1,7 +1,8 @@
 import ./samples { are_near, curly, down, pinned, sideways, straight, up }
 
 fn rest_of(strand: Strand, gravity: Point = down) -> List<Point> {
-  rest_shape(strand, strand.stiffness, gravity)?.points else panic("the strand has no rest shape")
+  rest_shape(strand, :uniform(strand.stiffness), gravity)?.points
+    else panic("the strand has no rest shape")
 }
 
 test "one level segment is raised by its torque over its spring" {
@@ -37,8 +38,8 @@ test "no segment changes its length" (seed: u16) {
 
 test "a joint can't be bent by half a turn" {
   strand = straight(sideways, 1, 1.0)
-  expect rest_shape(strand, 0.25 / 3.14, down) is not none
-  expect rest_shape(strand, 0.25 / 3.15, down) is none
+  expect rest_shape(strand, :uniform(0.25 / 3.14), down) is not none
+  expect rest_shape(strand, :uniform(0.25 / 3.15), down) is none
 }
 
 test "repeated points change nothing" {

@@ -2,9 +2,9 @@
 // twisting alike. Only the strand's free part has segments here. The first spring joins that to the
 // pinned part, or to the scalp.
 //
-// A rod is measured in units that make the whole strand's length and its stiffness 1, so that the
-// solvers' thresholds mean the same in every scene.
-import ./groom { Point, Stiffness, Strand, Vector }
+// A rod is measured in units that make the whole strand's length 1, and the stiffness of its
+// softest joint too, so that the solvers' thresholds mean the same in every scene.
+import ./groom { PerJoint, Point, Strand, Vector }
 
 // A joint between repeated points would be infinitely stiff. It's given this length instead, which
 // is as good as rigid and keeps the arithmetic accurate.
@@ -22,12 +22,23 @@ pub data Rod {
   segments: List<Segment>,
 }
 
+// A joint can also be as good as rigid because it's far stiffer than the softest. That's once its
+// load bends it by under a billionth of a radian, and more would only drown its neighbors' springs
+// in rounding.
+fn spring_of(stiffness: F64, joint_length: F64, load: Vector) -> F64 {
+  rigid = max(load.length(), 1.0) / shortest_joint
+  min(stiffness / max(joint_length, shortest_joint), rigid)
+}
+
 // Returns the rod that runs through `points`, with the strand's mass and its pins.
-pub fn Rod.new(strand: Strand, points: [Point], stiffness: Stiffness, gravity: Point) -> Rod {
+pub fn Rod.new(strand: Strand, points: [Point], stiffness: PerJoint, gravity: Point) -> Rod {
   require points.size == strand.points.size
 
   first = strand.first_free_joint()
   length = groom.length_of(points)
+  softest = strand.free_joints(stiffness).min()
+    else return Rod { length, free_share: 0.0, segments: [] }
+
   spans = groom.segments_of(points).map(segment => segment / length)
   masses = strand.mass_at_each_point()
   var segments = List<Segment>(), carried = 0.0
@@ -38,11 +49,9 @@ pub fn Rod.new(strand: Strand, points: [Point], stiffness: Stiffness, gravity: P
     // A joint stands for the bending of half a segment on either side.
     previous_length = if i == 0 { 0.0 } else { spans[i - 1].length() }
     joint_length = (previous_length + span.length()) / 2.0
-    segments.push(Segment {
-      span,
-      spring: 1.0 / max(joint_length, shortest_joint),
-      load: groom.vector_of(gravity) * (carried * length * length / stiffness),
-    })
+    load = groom.vector_of(gravity) * (carried * length * length / softest)
+    spring = spring_of(stiffness.at(i) / softest, joint_length, load)
+    segments.push(Segment { span, spring, load })
   }
 
   segments.reverse()

@@ -4,7 +4,7 @@ import math { tau }
 import random
 import vectors { vec3 }
 import extra/space { Mat3 }
-import ./groom { Point, Stiffness, Strand, Vector }
+import ./groom { PerJoint, Point, Stiffness, Strand, Vector }
 import ./stability { Conditions }
 
 pub const down: Point = [0.0, -1.0, 0.0]
@@ -60,6 +60,12 @@ pub fn ringlet(seed: u8, stiffness: Stiffness) -> Strand {
 
 pub fn pinned(count: Int, take strand: Strand) -> Strand {
   Strand { ..strand, pinned_points: F64(count) }
+}
+
+// Gives each joint of the strand its own stiffness, from `least` to ten times that.
+pub fn uneven(strand: Strand, least: Stiffness, seed: u16) -> PerJoint {
+  var rng = random.stream(seed, 3)
+  :listed(List.filled_by(strand.points.size - 1, _ => least * F64(10).pow(rng.float())))
 }
 
 pub fn are_near(a: [Point], b: [Point], tolerance: F64) -> Bool {

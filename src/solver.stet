@@ -55,15 +55,17 @@ spec fn has_true_status(
   corrected: CorrectedStrand,
   conditions: Conditions,
 ) -> Bool {
-  passes =
-    identical(stable_rest_points(sculpted, corrected.stiffness, conditions), corrected.rest_points)
-  needs_stiffening = stable_rest_points(sculpted, sculpted.stiffness, conditions) is none
+  passes = identical(
+    stable_rest_points(sculpted, :uniform(corrected.stiffness), conditions),
+    corrected.rest_points,
+  )
+  needs_stiffening = stable_rest_points(sculpted, :uniform(sculpted.stiffness), conditions) is none
   limit = sculpted.max_stiffness else sculpted.stiffness
   match corrected.status {
     :stable => passes and corrected.stiffness == sculpted.stiffness
     :stiffened => passes and needs_stiffening and corrected.stiffness > sculpted.stiffness
     :unstable => needs_stiffening
-      and stable_rest_points(sculpted, limit, conditions) is none
+      and stable_rest_points(sculpted, :uniform(limit), conditions) is none
       and corrected.stiffness == sculpted.stiffness
       and identical(corrected.rest_points, sculpted.points)
   }
@@ -77,7 +79,7 @@ spec fn is_flagged_unless_it_holds(
   conditions: Conditions,
 ) -> Bool {
   corrected.status is :unstable
-    or holds_its_shape(sculpted, corrected.rest_points, corrected.stiffness, conditions)
+    or holds_its_shape(sculpted, corrected.rest_points, :uniform(corrected.stiffness), conditions)
 }
 
 // The opposite harm. No strand is stiffened or flagged that would hold as it is, and none is
@@ -88,8 +90,8 @@ spec fn is_no_false_alarm(
   conditions: Conditions,
 ) -> Bool {
   limit = sculpted.max_stiffness else sculpted.stiffness
-  (corrected.status is :stable or is_too_soft(sculpted, sculpted.stiffness, conditions))
-    and (corrected.status is not :unstable or is_too_soft(sculpted, limit, conditions))
+  (corrected.status is :stable or is_too_soft(sculpted, :uniform(sculpted.stiffness), conditions))
+    and (corrected.status is not :unstable or is_too_soft(sculpted, :uniform(limit), conditions))
 }
 
 // Only a flagged strand is given a needed stiffness, and it does pass the test at that one. It goes
@@ -102,8 +104,9 @@ spec fn has_true_advice(
   match corrected.needed_stiffness {
     some(needed) => corrected.status is :unstable
       and needed > (sculpted.max_stiffness else sculpted.stiffness)
-      and stable_rest_points(sculpted, needed, conditions) is not none
-    none => corrected.status is not :unstable or is_too_soft(sculpted, F64.max_value(), conditions)
+      and stable_rest_points(sculpted, :uniform(needed), conditions) is not none
+    none => corrected.status is not :unstable
+      or is_too_soft(sculpted, :uniform(F64.max_value()), conditions)
   }
 }
 
@@ -124,7 +127,7 @@ fn correct_strand(strand: Strand, conditions: Conditions) -> CorrectedStrand {
     rest_points: strand.points,
   }
 
-  if stable_rest_points(strand, strand.stiffness, conditions) is some(rest_points) {
+  if stable_rest_points(strand, :uniform(strand.stiffness), conditions) is some(rest_points) {
     return CorrectedStrand { ..flagged, status: :stable, rest_points }
   }
 

@@ -42,7 +42,12 @@ test "the plain model holds a stiffened strand in its sculpted shape" {
   strand = Strand { ..straight(each(sideways, [0.6, 0.8, 0.0]), 6, 1e-3), max_stiffness: 1.0 }
   corrected = correct_strand(strand, usual)
   expect corrected.status == :stiffened
-  hung = model.hang(corrected.rest_points, strand.mass_at_each_point(), corrected.stiffness, down)
+  hung = model.hang(
+    corrected.rest_points,
+    strand.mass_at_each_point(),
+    :uniform(corrected.stiffness),
+    down,
+  )
   expect are_near(hung, strand.points, 1e-8)
 }
 
@@ -62,7 +67,8 @@ test "what's written balances in the sculpted shape, for any masses, size and gr
   (rest, kept_masses) = (corrected.rest_points, corrected.point_masses else panic("no masses"))
   expect corrected.status != :unstable
 
-  loaded = model.bent_by_weight(rest, points, kept_masses, corrected.stiffness, written.gravity)
+  loaded =
+    model.bent_by_weight(rest, points, kept_masses, :uniform(corrected.stiffness), written.gravity)
   expect are_near(loaded, points, size * 1e-11)
 
   sculpted = groom.segments_of(points)
@@ -72,7 +78,7 @@ test "what's written balances in the sculpted shape, for any masses, size and gr
 
   // A soft strand can have several valleys, and which it falls into depends on the drag (NOTES.md).
   if is_soft { return }
-  hung = model.hang(rest, kept_masses, corrected.stiffness, written.gravity)
+  hung = model.hang(rest, kept_masses, :uniform(corrected.stiffness), written.gravity)
   expect corrected.status == :stable and are_near(hung, points, size * 1e-9)
 }
 
@@ -141,7 +147,12 @@ test "a ringlet that's passed doesn't fall into another curl" {
   }
 
   corrected = correct_strand(strand, usual)
-  hung = model.hang(corrected.rest_points, strand.mass_at_each_point(), corrected.stiffness, down)
+  hung = model.hang(
+    corrected.rest_points,
+    strand.mass_at_each_point(),
+    :uniform(corrected.stiffness),
+    down,
+  )
   expect are_near(hung, strand.points, 1e-9)
   expect corrected.status == :stiffened
 }
@@ -153,8 +164,8 @@ test "a curl falls into its sculpted shape, whether its joints or the air slow i
   expect corrected.status == :stiffened
 
   (rest, masses) = (corrected.rest_points, strand.mass_at_each_point())
-  hung = model.hang(rest, masses, corrected.stiffness, down, rate: 0.01)
-  sunk = model.sink(rest, masses, corrected.stiffness, down)
+  hung = model.hang(rest, masses, :uniform(corrected.stiffness), down, rate: 0.01)
+  sunk = model.sink(rest, masses, :uniform(corrected.stiffness), down)
   expect are_near(hung, strand.points, 1e-9) and are_near(sunk, strand.points, 1e-3)
 }
 
@@ -166,7 +177,7 @@ test "a pinned curl falls into its sculpted shape, with the pins that are writte
   expect corrected.rest_points[..count] == strand.points[..count]
 
   (rest, masses) = (corrected.rest_points, strand.mass_at_each_point())
-  hung = model.hang(rest, masses, corrected.stiffness, down, count, rate: 0.01)
-  sunk = model.sink(rest, masses, corrected.stiffness, down, count)
+  hung = model.hang(rest, masses, :uniform(corrected.stiffness), down, count, rate: 0.01)
+  sunk = model.sink(rest, masses, :uniform(corrected.stiffness), down, count)
   expect are_near(hung, strand.points, 1e-9) and are_near(sunk, strand.points, 1e-3)
 }

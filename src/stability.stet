@@ -2,7 +2,7 @@
 // it settles in the sculpted shape each time.
 import vectors { vec3 }
 import extra/space { Quat }
-import ./groom { Point, Stiffness, Strand, Vector }
+import ./groom { PerJoint, Point, Strand, Vector }
 import ./pose { Pose }
 import ./rest { RestShape }
 import ./rod { Rod }
@@ -67,7 +67,7 @@ spec fn comes_back_from_nudge(
 pub spec fn holds_its_shape(
   strand: Strand,
   rest_points: [Point],
-  stiffness: Stiffness,
+  stiffness: PerJoint,
   conditions: Conditions,
 ) -> Bool {
   opaque
@@ -85,7 +85,7 @@ pub spec fn holds_its_shape(
 }
 
 // At this stiffness the strand has no rest shape, or has one that doesn't hold.
-pub spec fn is_too_soft(strand: Strand, stiffness: Stiffness, conditions: Conditions) -> Bool {
+pub spec fn is_too_soft(strand: Strand, stiffness: PerJoint, conditions: Conditions) -> Bool {
   opaque
 
   shape = rest.rest_shape(strand, stiffness, conditions.gravity) else return true
@@ -164,7 +164,7 @@ fn falls_into_place(strand: Strand, rod: Rod, tolerance: Tolerance) -> Bool {
 // Returns the strand's rest points at this stiffness, if it has any and they pass the test.
 pub fn stable_rest_points(
   strand: Strand,
-  stiffness: Stiffness,
+  stiffness: PerJoint,
   conditions: Conditions,
 ) -> List<Point>? {
   claim if result is some(points) { groom.keeps_pins(strand, points) }

@@ -1,20 +1,20 @@
-import ./groom { Mass }
+import ./groom { Mass, Stiffness }
 import ./model
-import ./samples { are_near, curly, down, pinned, sideways, straight, up, usual }
+import ./samples { are_near, curly, down, pinned, ringlet, sideways, straight, uneven, up, usual }
 
 fn holds(strand: Strand, conditions: Conditions = usual) -> Bool {
-  stable_rest_points(strand, strand.stiffness, conditions) is not none
+  stable_rest_points(strand, :uniform(strand.stiffness), conditions) is not none
 }
 
 test "the plain model hangs a stable rest shape in the sculpted shape" (seed: u16) {
   // At 0.3, a long strand that points upward can truly topple. At 1, none of these can.
   strand = curly(seed, each(0.3, 1.0))
-  points = stable_rest_points(strand, strand.stiffness, usual) else {
+  points = stable_rest_points(strand, :uniform(strand.stiffness), usual) else {
     expect strand.stiffness == 0.3
     return
   }
 
-  hung = model.hang(points, strand.mass_at_each_point(), strand.stiffness, down)
+  hung = model.hang(points, strand.mass_at_each_point(), :uniform(strand.stiffness), down)
   expect are_near(hung, strand.points, 1e-9)
 }
 
@@ -66,8 +66,8 @@ test "one point that drifts is enough, even if the tip doesn't" {
 
 test "a nudge turns the tip by its angle, and the rest in proportion" {
   strand = straight(sideways, 2, 1.0)
-  shape = rest.rest_shape(strand, 1.0, [0.0, 0.0, 0.0]) else panic("it has no rest shape")
-  rod = Rod(strand, shape.points, 1.0, down)
+  shape = rest.rest_shape(strand, :uniform(1.0), [0.0, 0.0, 0.0]) else panic("it has no rest shape")
+  rod = Rod(strand, shape.points, :uniform(1.0), down)
   start = nudged(rod, shape.sculpted_pose, vec3(0.0, 0.0, 2.0), 90.0)
   side = F64(0.125).sqrt()
   expect are_near(
@@ -79,13 +79,13 @@ test "a nudge turns the tip by its angle, and the rest in proportion" {
 
 test "a strand is let go within a hundredth of a degree of its rest shape" (seed: u16) {
   strand = curly(seed, 1.0)
-  rod = Rod(strand, strand.points, 1.0, down)
+  rod = Rod(strand, strand.points, :uniform(1.0), down)
   expect drift(strand, pose.points_of(rod, released(rod), strand.pins())) < 0.000175
 }
 
 test "a strand that's let go upright is tilted enough to topple" {
   strand = straight(up, 1, 1.0)
-  rod = Rod(strand, strand.points, 1.0, down)
+  rod = Rod(strand, strand.points, :uniform(1.0), down)
   expect drift(strand, pose.points_of(rod, released(rod), strand.pins())) > 0.0001
 }
 
@@ -110,8 +110,8 @@ test "a leaning segment topples if its spring is weaker than gravity's pull away
 
 test "a strand within 0.1% of toppling still hangs in the sculpted shape" {
   strand = curly(9474, 0.3)
-  points = stable_rest_points(strand, strand.stiffness, usual) else panic("it's unstable")
-  hung = model.hang(points, strand.mass_at_each_point(), strand.stiffness, down)
+  points = stable_rest_points(strand, :uniform(strand.stiffness), usual) else panic("it's unstable")
+  hung = model.hang(points, strand.mass_at_each_point(), :uniform(strand.stiffness), down)
   expect are_near(hung, strand.points, 1e-9)
   expect not holds(curly(9474, 0.2997))
 }
@@ -134,17 +134,19 @@ const arch = Strand {
 
 test "a strand that survives nudges, but falls elsewhere from its rest shape, doesn't hold" {
   strand = each(arch, curly(33604, 0.3))
-  shape = rest.rest_shape(strand, strand.stiffness, down) else panic("it has no rest shape")
-  rod = Rod(strand, shape.points, strand.stiffness, down)
-  hung = model.hang(shape.points, strand.mass_at_each_point(), strand.stiffness, down)
+  shape =
+    rest.rest_shape(strand, :uniform(strand.stiffness), down) else panic("it has no rest shape")
+  rod = Rod(strand, shape.points, :uniform(strand.stiffness), down)
+  hung = model.hang(shape.points, strand.mass_at_each_point(), :uniform(strand.stiffness), down)
   expect survives_nudges(strand, rod, shape.sculpted_pose, usual) and drift(strand, hung) > 0.1
   expect not holds(strand)
 }
 
 // Says whether the strand falls into place with drag on its segments, in its joints and from air.
 fn falls_in_turn(strand: Strand) -> List<Bool> {
-  shape = rest.rest_shape(strand, strand.stiffness, down) else panic("it has no rest shape")
-  rod = Rod(strand, shape.points, strand.stiffness, down)
+  shape =
+    rest.rest_shape(strand, :uniform(strand.stiffness), down) else panic("it has no rest shape")
+  rod = Rod(strand, shape.points, :uniform(strand.stiffness), down)
   Damping.all.map(damping => settles_in_place(strand, rod, released(rod), damping, usual.tolerance))
 }
 
@@ -219,7 +221,7 @@ test "a column that's pinned to half its height holds eight times Greenhill's lo
 
 test "a nudge bends only the free part, and still turns the tip by its angle" {
   strand = pinned(3, straight([2.0, 0.0, 0.0], 4, 1.0))
-  rod = Rod(strand, strand.points, 1.0, down)
+  rod = Rod(strand, strand.points, :uniform(1.0), down)
   start = nudged(rod, [Quat.identity(), Quat.identity()], vec3(0.0, 0.0, 2.0), 90.0)
   side = F64(0.125).sqrt()
   expect are_near(
@@ -240,6 +242,41 @@ test "a strand with nothing left to bend holds" {
   limp = straight(each(up, sideways), 2, 1e-9)
   strand =
     pinned(each(3, 4, 5), Strand { ..limp, points: [0, 1, 2, 2, 2].map(i => limp.points[i]) })
-  expect stable_rest_points(strand, 1e-9, Conditions { ..usual, tolerance: 5e-324 })
+  expect stable_rest_points(strand, :uniform(1e-9), Conditions { ..usual, tolerance: 5e-324 })
     == strand.points
+}
+
+test "the plain model hangs a pinned and uneven strand in the sculpted shape" (
+  seed: u16,
+  pins: u8,
+) {
+  loose = curly(seed, 1.0)
+  count = 1 + Int(pins) % loose.points.size
+  (strand, stiffness) = (pinned(count, loose), uneven(loose, 1.0, seed))
+  points = stable_rest_points(strand, stiffness, usual) else panic("it's unstable")
+  hung = model.hang(points, strand.mass_at_each_point(), stiffness, down, count)
+  expect are_near(hung, strand.points, 1e-9)
+}
+
+test "a column stands on its one soft joint, however much stiffer the others are" {
+  // That joint's spring is three times its stiffness, and gravity's pull away is 2 / 9.
+  column = straight(up, 3, 1.0)
+  (firm, needed) = (each(1e3, 1e9, 1e20, 1e300), 2.0 / 27.0)
+  expect stable_rest_points(column, :listed([firm, needed * 1.001, firm]), usual) is not none
+  expect stable_rest_points(column, :listed([firm, needed * 0.999, firm]), usual) is none
+}
+
+test "a limp and weightless tip doesn't change what its root holds" {
+  masses: List<Mass> = [0.0, 1.0, 0.0]
+  strand = Strand { ..straight(sideways, 2, 1.0), mass: none, point_masses: masses }
+  stiffness = PerJoint.listed([1.0, each(1.0, 1e-6, 1e-10)])
+  points = stable_rest_points(strand, stiffness, usual) else panic("it's unstable")
+  expect are_near(model.hang(points, masses, stiffness, down), strand.points, 1e-9)
+}
+
+test "the stiffness of a joint that can't bend changes nothing" (seed: u8) {
+  strand = pinned(2, ringlet(seed, 1.0))
+  stiffnesses: List<Stiffness> = [each(1e-300, 1e300)] + List.filled(6, 0.02)
+  expect stable_rest_points(strand, :listed(stiffnesses), usual)
+    == stable_rest_points(strand, :uniform(0.02), usual)
 }

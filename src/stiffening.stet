@@ -11,10 +11,10 @@ const headroom = 1.1
 pub data Hold { stiffness: Stiffness, rest_points: List<Point> }
 
 fn hold_at(strand: Strand, stiffness: Stiffness, conditions: Conditions) -> Hold? {
-  claim identical(result?.rest_points, stable_rest_points(strand, stiffness, conditions))
+  claim identical(result?.rest_points, stable_rest_points(strand, :uniform(stiffness), conditions))
   claim if result is some(hold) { identical(hold.stiffness, stiffness) }
 
-  Hold { stiffness, rest_points: try stable_rest_points(strand, stiffness, conditions) }
+  Hold { stiffness, rest_points: try stable_rest_points(strand, :uniform(stiffness), conditions) }
 }
 
 // Rounds up to three significant digits, for a number that an artist can read and type.
@@ -39,10 +39,13 @@ pub fn stiffen(
 ) -> Hold? {
   require too_soft <= ceiling
 
-  claim (result is none) == (stable_rest_points(strand, ceiling, conditions) is none)
+  claim (result is none) == (stable_rest_points(strand, :uniform(ceiling), conditions) is none)
   claim if result is some(hold) {
     too_soft <= hold.stiffness <= ceiling
-      and identical(stable_rest_points(strand, hold.stiffness, conditions), hold.rest_points)
+      and identical(
+        stable_rest_points(strand, :uniform(hold.stiffness), conditions),
+        hold.rest_points,
+      )
   }
 
   var soft = too_soft, firm = try hold_at(strand, ceiling, conditions)
@@ -50,7 +53,10 @@ pub fn stiffen(
     invariant too_soft <= soft and too_soft <= firm.stiffness <= ceiling
 
     // `firm` has always passed the test, so the answer holds even if a firmer strand might not.
-    invariant identical(stable_rest_points(strand, firm.stiffness, conditions), firm.rest_points)
+    invariant identical(
+      stable_rest_points(strand, :uniform(firm.stiffness), conditions),
+      firm.rest_points,
+    )
 
     middle = soft.sqrt() * firm.stiffness.sqrt()
     if not (soft < middle < firm.stiffness) { break }  // The tiniest floats are over 2% apart.
