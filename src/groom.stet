@@ -14,11 +14,17 @@ pub type Stiffness = F64 where it > 0.0, "must be more than 0"
 // One stiffness for every joint, or one for each, starting with the scalp's.
 pub type PerJoint = uniform(Stiffness) | listed(List<Stiffness>)
 
+pub PerJoint is Json { tag = :untagged }
+
 pub fn PerJoint.at(self, joint: Size) -> Stiffness {
   match self {
     :uniform(stiffness) => stiffness
     :listed(stiffnesses) => stiffnesses[joint]
   }
+}
+
+pub fn PerJoint.fits(self, joint_count: Int) -> Bool {
+  self is not :listed(stiffnesses) or stiffnesses.size == joint_count
 }
 
 // It's read as a float, since many programs write 2 as 2.0.
@@ -30,8 +36,8 @@ pub data Strand {
   mass: Mass? = none,   // of the whole strand
   point_masses: List<Mass>? = none,
   pinned_points: WholeNumber? = none,
-  stiffness: Stiffness,
-  max_stiffness: Stiffness? = none,
+  stiffness: PerJoint,
+  max_stiffness: PerJoint? = none,
 }
   where points.size >= 2, "needs at least two points",
     length_of(points) > 0.0, "has all of its points in one place",
@@ -39,7 +45,12 @@ pub data Strand {
     (mass is none) != (point_masses is none), "needs either mass or point_masses, and not both",
     (point_masses?.size else points.size) == points.size, "needs as many point_masses as points",
     can_pin(pinned_points else 1.0, points), "needs pinned_points from 1 to its number of points",
-    stiffness <= (max_stiffness else stiffness), "has a stiffness above its max_stiffness"
+    stiffness.fits(points.size - 1), "needs a stiffness for each point but the tip",
+    (max_stiffness else stiffness).fits(points.size - 1),
+    "needs a max_stiffness for each point but the tip",
+    every joint in 0..points.size - 1 {
+      stiffness.at(joint) <= (max_stiffness else stiffness).at(joint)
+    }, "has a stiffness above its max_stiffness"
 
 fn can_pin(count: F64, points: [Point]) -> Bool { 1.0 <= count <= F64(points.size) }
 
@@ -107,8 +118,39 @@ pub spec fn keeps_pins(strand: Strand, points: [Point]) -> Bool {
     and every i in 0..strand.pinned_count() { identical(points[i], strand.points[i]) }
 }
 
-// The most that the artist allows. A strand that gives no limit mustn't be stiffened at all.
-pub fn Strand.stiffness_limit(self) -> Stiffness { @max_stiffness else @stiffness }
+// A stiffness is written as one number, unless the strand gave a list for its stiffness or its
+// limit. Then it's a list, in which a joint that can't bend keeps its own stiffness.
+pub spec fn Strand.has_form(self, written: PerJoint) -> Bool {
+  gave_list = @stiffness is :listed(_) or @max_stiffness is some(:listed(_))
+  :listed(list) = written else return not gave_list
+  gave_list
+    and list.size == @joint_count()
+    and every joint in 0..@first_free_joint() { list[joint] == @stiffness.at(joint) }
+}
+
+// Returns the strand's stiffness, with `value` at each joint that can bend. It's a list if the
+// strand gave any list, and otherwise one number, for which `value` has to be the same everywhere.
+pub fn Strand.stiffness_with(self, value: fn(Size) -> Stiffness) -> PerJoint {
+  if @stiffness is :uniform(_) and @max_stiffness is not some(:listed(_)) {
+    return :uniform(value(0))
+  }
+
+  first = @first_free_joint()
+  :listed(List.filled_by(@joint_count(), i => if i < first { @stiffness.at(i) } else { value(i) }))
+}
+
+// The stiffness that the artist gave, in the form that it's written in.
+pub fn Strand.own_stiffness(self) -> PerJoint { @stiffness_with(joint => @stiffness.at(joint)) }
+
+// The most that the artist allows, at the joints that can bend. A strand that gives no limit
+// mustn't be stiffened at all.
+pub fn Strand.stiffness_limit(self) -> PerJoint {
+  limit = @max_stiffness else @stiffness
+  @stiffness_with(joint => limit.at(joint))
+}
+
+// The most that any limit could allow.
+pub fn Strand.highest_stiffness(self) -> PerJoint { @stiffness_with(_ => F64.max_value()) }
 
 pub fn vector_of(point: Point) -> Vector { vec3(point[0], point[1], point[2]) }
 

@@ -10,13 +10,13 @@ fn refusal_of(fields: Str) -> Text {
 test "gravity points down y, and a strand without a limit can't be stiffened" {
   groom = parse(groom_with(`"mass": 2, "stiffness": 3, ` + two_points))
   expect groom.gravity == [0.0, -9.81, 0.0]
-  expect groom.strands[0].stiffness_limit() == 3.0
+  expect groom.strands[0].stiffness_limit() == :uniform(3.0)
   expect length_of(groom.strands[0].points) == 5.0
 }
 
 test "a strand's limit is its max_stiffness" {
   groom = parse(groom_with(`"mass": 2, "stiffness": 3, "max_stiffness": 7, ` + two_points))
-  expect groom.strands[0].stiffness_limit() == 7.0
+  expect groom.strands[0].stiffness_limit() == :uniform(7.0)
 }
 
 test "numbers out of range are refused" {
@@ -97,4 +97,27 @@ test "the groom's pins go to the strands that give none, and have to fit only th
   expect pins_with_default(each("0", "4")) fails PinsDoNotFit { index: 0 }
   expect pins_with_default("1.5") fails json.Error { path: "pinned_points", .. }
   expect parse(`{"pinned_points": 0, "strands": []}`).strands.is_empty()
+}
+
+const two_joints = `"points": [[0, 0, 0], [0, 1, 0], [0, 2, 0]], "mass": 1, `
+
+test "a list has to have one stiffness above 0 for each joint" {
+  list = each("[]", "[3]", "[3, 3, 3]")
+  expect refusal_of(two_joints + `"stiffness": ` + list)
+    == `"strands[0]": needs a stiffness for each point but the tip`
+  expect refusal_of(two_joints + `"stiffness": 1, "max_stiffness": ` + list)
+    == `"strands[0]": needs a max_stiffness for each point but the tip`
+  expect refusal_of(two_joints + `"stiffness": [1, 0]`)
+    == `"strands[0].stiffness[1]": must be more than 0`
+  expect refusal_of(two_joints + `"stiffness": 1, "max_stiffness": [-1, 2]`)
+    == `"strands[0].max_stiffness[0]": must be more than 0`
+}
+
+test "any joint above its limit is refused, even one that can't bend" {
+  fields = each(
+    `"stiffness": [3, 4], "max_stiffness": [9, 3.5]`,
+    `"stiffness": 4, "max_stiffness": [9, 3.5]`,
+    `"stiffness": [4, 3], "max_stiffness": 3.5, "pinned_points": 2`,
+  )
+  expect refusal_of(two_joints + fields) == `"strands[0]": has a stiffness above its max_stiffness`
 }

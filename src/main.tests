@@ -1,5 +1,6 @@
 // These tests run the real main on a simulated machine.
 import tasks
+import ./samples
 import server/scenarios {
   CommandResult, check_all_or_nothing, main_host, read_file, run_command, write_file,
 }
@@ -300,5 +301,72 @@ test "a strand that's too short for the groom's pins is refused" with scenarios 
       `"strands[1]": needs the groom's pinned_points to be from 1 to its number of points`,
     )
     expect read_file("a") is none
+  })
+}
+
+test "each free joint is raised by its torque over its own spring" with scenarios {
+  fringe = `"name": "fringe", "points": [[0, 0, 0], [1, 0, 0], [2, 0, 0], [3, 0, 0]], `
+    + `"point_masses": [0, 0, 0, 1], "stiffness": [9, 4, 2], "pinned_points": 2`
+  with_tool(() => {
+    write_file("groom", groom_of([fringe]))
+    expect run_command("groom --out a")
+      == CommandResult { stdout: "1 strand: 1 stable, 0 stiffened, 0 unstable\n" }
+    expect samples.are_near(
+      written_strands()[0].rest_points,
+      [[0.0, 0.0, 0.0], [1.0, 0.0, 0.0], [1.877583, 0.479426, 0.0], [2.417885, 1.320897, 0.0]],
+      1e-6,
+    )
+  })
+}
+
+test "a tip that's given no room isn't stiffened" with scenarios {
+  quiff = column + `"name": "quiff", "stiffness": 1.5, "max_stiffness": [2.6, 1.5]`
+  with_tool(() => {
+    write_file("groom", groom_of([quiff]))
+    stdout = """
+      index  strand  status     stiffness  limit     needs
+          0  quiff   stiffened  1.5        1.5..2.6  1.5..2.6
+      1 strand: 0 stable, 1 stiffened, 0 unstable
+
+      """
+    expect run_command("groom --out a") == CommandResult { stdout }
+    expect written_strands()[0].stiffness == :listed([2.6, 1.5])
+  })
+}
+
+test "a joint that can't bend keeps its stiffness, and is left out of the list" with scenarios {
+  input = groom_of([
+    `"name": "spike", "points": [[0, 0, 0], [0, 1, 0], [0, 2, 0], [0, 3, 0]], `
+      + `"point_masses": [0, 0, 1, 1], "stiffness": [0.5, 3, 2], "max_stiffness": 3.45, `
+      + `"pinned_points": 2`,
+  ])
+
+  with_tool(() => {
+    write_file("groom", input)
+    stdout = """
+      index  strand  status     stiffness  limit  needs
+          0  spike   stiffened  2..3       3.45   3.45
+      1 strand: 0 stable, 1 stiffened, 0 unstable
+
+      """
+    expect run_command("groom --out a") == CommandResult { stdout }
+    written = read_file("a") else panic("there's no output")
+    expect written.contains(`"pinned_points":2,"stiffness":[0.5,3.45,3.45],`)
+
+    // It's also known as an earlier output, which a piped groom may replace.
+    expect run_command("- --out a", input: input) == CommandResult { stdout }
+    expect read_file("a") == written
+  })
+}
+
+test "a list that's too long, or is above its limit, exits with 2" with scenarios {
+  (fields, reason) = each(
+    (`"stiffness": [3, 3, 3]`, "needs a stiffness for each point but the tip"),
+    (`"stiffness": [3, 4], "max_stiffness": [9, 3.5]`, "has a stiffness above its max_stiffness"),
+  )
+
+  with_tool(() => {
+    write_file("groom", groom_of([column + `"name": "bad", ` + fields]))
+    expect run_command("groom --out a") == refusal(2, `"strands[0]": ` + reason)
   })
 }

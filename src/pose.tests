@@ -14,7 +14,7 @@ test "a level segment that's bent straight down has stored energy, and has falle
 
 test "the equations hold the energy's first and second derivatives" (seed: u16) {
   strand = curly(seed, 0.1)
-  rest = Rod(strand, strand.points, :uniform(strand.stiffness), down)
+  rest = Rod(strand, strand.points, strand.stiffness, down)
   var rng = random.stream(seed, 1)
   bends = rest.segments.map(_ => random_vector(edit rng).normalize_or_zero() * rng.float())
   pose = bends.map(bend => Quat.from_rotation_vector(bend))

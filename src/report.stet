@@ -1,6 +1,6 @@
 // The list that the artist reads: the strands that need stiffening, and a count of them all.
 import unicode
-import ./groom { Groom, Strand }
+import ./groom { Groom, PerJoint, Strand }
 import ./solver { CorrectedGroom, CorrectedStrand, Status }
 
 const headings: List<Text> = ["index", "strand", "status", "stiffness", "limit", "needs"]
@@ -22,11 +22,21 @@ spec fn is_row_of(cells: [Text], position: Int, strand: CorrectedStrand) -> Bool
     and cells[2] == strand.status.name
 }
 
+// The least and the greatest stiffness among the joints that can bend.
+fn range_of(strand: Strand, stiffness: PerJoint) -> Text {
+  joints = strand.free_joints(stiffness)
+  (some(least), some(greatest)) = (joints.min(), joints.max()) else {
+    panic("a strand with nothing to bend is stable, and isn't listed")
+  }
+
+  if least == greatest { "{least}" } else { "{least}..{greatest}" }
+}
+
 // The position tells apart strands that share a name.
 fn row(position: Int, sculpted: Strand, corrected: CorrectedStrand) -> List<Text> {
   claim is_row_of(result, position, corrected)
 
-  needed: F64? = if corrected.status is :unstable {
+  needed: PerJoint? = if corrected.status is :unstable {
     corrected.needed_stiffness
   } else {
     corrected.stiffness
@@ -36,9 +46,9 @@ fn row(position: Int, sculpted: Strand, corrected: CorrectedStrand) -> List<Text
     "{position}",
     corrected.name,
     corrected.status.name,
-    "{sculpted.stiffness}",
-    "{sculpted.stiffness_limit()}",
-    needed.map(stiffness => "{stiffness}") else "unknown",
+    range_of(sculpted, sculpted.stiffness),
+    range_of(sculpted, sculpted.stiffness_limit()),
+    needed.map(stiffness => range_of(sculpted, stiffness)) else "unknown",
   ]
 }
 

@@ -1,8 +1,13 @@
-import ./samples { down, straight, up, usual }
+import ./groom { Mass, Stiffness }
+import ./samples { down, pinned, straight, up, usual }
 
 // It stands if its stiffness is over a quarter.
-fn spike(name: Str, stiffness: F64, limit: F64? = none) -> Strand {
-  Strand { ..straight(up, 1, stiffness), name, max_stiffness: limit }
+fn spike(name: Str, stiffness: F64, limit: Stiffness? = none) -> Strand {
+  Strand {
+    ..straight(up, 1, stiffness),
+    name,
+    max_stiffness: limit.map(most => PerJoint.uniform(most)),
+  }
 }
 
 fn list_of(strands: [Strand]) -> Text {
@@ -36,4 +41,23 @@ test "with nothing to list, there's only the count" {
 test "a name can't add a line or control the terminal" {
   listed = list_of([spike("a\nb\u{1b}[2J", 0.1)])
   expect listed.lines().size == 3 and not listed.contains("\u{1b}")
+}
+
+test "each column has the least and the greatest of the joints that can bend" {
+  // In these proportions, its free joints need 4 and 2.
+  masses: List<Mass> = [0.0, 0.0, 1.0, 1.0]
+  strand = pinned(2, Strand {
+    ..straight([0.0, 3.0, 0.0], 3, 1.0),
+    mass: none,
+    point_masses: masses,
+    stiffness: :listed([7.0, 0.5, 0.25]),
+    max_stiffness: :listed([9.0, 1.0, 0.5]),
+  })
+
+  expect list_of([strand]) == """
+    index  strand    status    stiffness  limit   needs
+        0  straight  unstable  0.25..0.5  0.5..1  2.21..4.41
+    1 strand: 0 stable, 0 stiffened, 1 unstable
+
+    """
 }

@@ -1,8 +1,7 @@
 import ./samples { are_near, curly, down, pinned, sideways, straight, up }
 
 fn rest_of(strand: Strand, gravity: Point = down) -> List<Point> {
-  rest_shape(strand, :uniform(strand.stiffness), gravity)?.points
-    else panic("the strand has no rest shape")
+  rest_shape(strand, strand.stiffness, gravity)?.points else panic("the strand has no rest shape")
 }
 
 test "one level segment is raised by its torque over its spring" {

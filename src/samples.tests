@@ -16,7 +16,7 @@ pub const usual = Conditions { gravity: down, nudge: 5.0, tolerance: 0.001 }
 pub fn straight(direction: Point, segment_count: Size, stiffness: Stiffness) -> Strand {
   step = groom.vector_of(direction) / F64(segment_count)
   points = List.filled_by(segment_count + 1, i => groom.point_of(step * F64(i)))
-  Strand { name: "straight", points, mass: 1.0, stiffness }
+  Strand { name: "straight", points, mass: 1.0, stiffness: :uniform(stiffness) }
 }
 
 pub fn random_vector(edit rng: random.Rng) -> Vector {
@@ -39,7 +39,7 @@ pub fn curly(seed: u16, stiffness: Stiffness) -> Strand {
     points.push(groom.point_of(position))
   }
 
-  Strand { name: "curly {seed}", points, mass: 1.0, stiffness }
+  Strand { name: "curly {seed}", points, mass: 1.0, stiffness: :uniform(stiffness) }
 }
 
 // A hanging corkscrew of about one turn. Such a strand often has several shapes to settle in.
@@ -55,7 +55,7 @@ pub fn ringlet(seed: u8, stiffness: Stiffness) -> Strand {
     points.push(groom.point_of(position))
   }
 
-  Strand { name: "ringlet {seed}", points, mass: 1.0, stiffness }
+  Strand { name: "ringlet {seed}", points, mass: 1.0, stiffness: :uniform(stiffness) }
 }
 
 pub fn pinned(count: Int, take strand: Strand) -> Strand {

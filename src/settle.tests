@@ -6,7 +6,7 @@ import ./samples { are_near, curly, down, sideways, straight, up }
 
 // Takes the strand's points as its rest shape, tilts it about z, and lets it go.
 fn let_go(strand: Strand, tilt: F64 = 0.0, damping: Damping = :segments) -> List<Point>? {
-  rest = Rod(strand, strand.points, :uniform(strand.stiffness), down)
+  rest = Rod(strand, strand.points, strand.stiffness, down)
   start = List.filled(rest.segments.size, Quat.from_rotation_vector(vec3(0.0, 0.0, tilt)))
   pose.points_of(rest, try settle(rest, start, damping), strand.pins())
 }
@@ -17,8 +17,7 @@ fn tip_of(strand: Strand, tilt: F64 = 0.0) -> Point {
 
 test "a strand settles where the plain model hangs it" (seed: u16) {
   strand = curly(seed, 0.5)
-  expected =
-    model.hang(strand.points, strand.mass_at_each_point(), :uniform(strand.stiffness), down)
+  expected = model.hang(strand.points, strand.mass_at_each_point(), strand.stiffness, down)
   expect let_go(strand, damping: each(Damping.all)) is some(points)
     and are_near(points, expected, 1e-9)
 }

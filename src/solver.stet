@@ -1,7 +1,7 @@
 // The output: each strand's rest shape, and whether that holds the sculpted shape.
 import json { Json }
 import parallel
-import ./groom { Groom, Mass, Point, Stiffness, Strand }
+import ./groom { Groom, Mass, PerJoint, Point, Strand }
 import ./stability {
   Conditions, Degrees, Tolerance, holds_its_shape, is_too_soft, stable_rest_points,
 }
@@ -20,8 +20,8 @@ pub data CorrectedStrand {
   mass: Mass? = none,
   point_masses: List<Mass>? = none,
   pinned_points: Int? = none,  // left out if only the root is pinned
-  stiffness: Stiffness,
-  needed_stiffness: Stiffness? = none,  // a limit at which an unstable strand would hold
+  stiffness: PerJoint,
+  needed_stiffness: PerJoint? = none,  // a limit at which an unstable strand would hold
   rest_points: List<Point>,
 }
 
@@ -39,11 +39,11 @@ spec fn is_same_strand(sculpted: Strand, corrected: CorrectedStrand) -> Bool {
     and identical(corrected.point_masses, sculpted.point_masses)
 }
 
-// Stiffness is never lowered, or raised beyond the artist's limit.
+// No joint's stiffness is ever lowered, or raised beyond that joint's limit.
 spec fn is_within_limit(sculpted: Strand, corrected: CorrectedStrand) -> Bool {
-  match sculpted.max_stiffness {
-    some(limit) => sculpted.stiffness <= corrected.stiffness <= limit
-    none => corrected.stiffness == sculpted.stiffness
+  limit = sculpted.max_stiffness else sculpted.stiffness
+  sculpted.has_form(corrected.stiffness) and every joint in 0..sculpted.joint_count() {
+    sculpted.stiffness.at(joint) <= corrected.stiffness.at(joint) <= limit.at(joint)
   }
 }
 
@@ -55,18 +55,19 @@ spec fn has_true_status(
   corrected: CorrectedStrand,
   conditions: Conditions,
 ) -> Bool {
-  passes = identical(
-    stable_rest_points(sculpted, :uniform(corrected.stiffness), conditions),
-    corrected.rest_points,
-  )
-  needs_stiffening = stable_rest_points(sculpted, :uniform(sculpted.stiffness), conditions) is none
-  limit = sculpted.max_stiffness else sculpted.stiffness
+  passes =
+    identical(stable_rest_points(sculpted, corrected.stiffness, conditions), corrected.rest_points)
+  needs_stiffening = stable_rest_points(sculpted, sculpted.own_stiffness(), conditions) is none
+  is_raised = any joint in 0..sculpted.joint_count() {
+    corrected.stiffness.at(joint) > sculpted.stiffness.at(joint)
+  }
+
   match corrected.status {
-    :stable => passes and corrected.stiffness == sculpted.stiffness
-    :stiffened => passes and needs_stiffening and corrected.stiffness > sculpted.stiffness
+    :stable => passes and not is_raised
+    :stiffened => passes and needs_stiffening and is_raised
     :unstable => needs_stiffening
-      and stable_rest_points(sculpted, :uniform(limit), conditions) is none
-      and corrected.stiffness == sculpted.stiffness
+      and stable_rest_points(sculpted, sculpted.stiffness_limit(), conditions) is none
+      and not is_raised
       and identical(corrected.rest_points, sculpted.points)
   }
 }
@@ -79,7 +80,7 @@ spec fn is_flagged_unless_it_holds(
   conditions: Conditions,
 ) -> Bool {
   corrected.status is :unstable
-    or holds_its_shape(sculpted, corrected.rest_points, :uniform(corrected.stiffness), conditions)
+    or holds_its_shape(sculpted, corrected.rest_points, corrected.stiffness, conditions)
 }
 
 // The opposite harm. No strand is stiffened or flagged that would hold as it is, and none is
@@ -89,9 +90,19 @@ spec fn is_no_false_alarm(
   corrected: CorrectedStrand,
   conditions: Conditions,
 ) -> Bool {
-  limit = sculpted.max_stiffness else sculpted.stiffness
-  (corrected.status is :stable or is_too_soft(sculpted, :uniform(sculpted.stiffness), conditions))
-    and (corrected.status is not :unstable or is_too_soft(sculpted, :uniform(limit), conditions))
+  (corrected.status is :stable or is_too_soft(sculpted, sculpted.own_stiffness(), conditions))
+    and (corrected.status is not :unstable
+      or is_too_soft(sculpted, sculpted.stiffness_limit(), conditions))
+}
+
+// It can be given as the strand's max_stiffness, and lowers the limit of no joint that can bend.
+spec fn is_higher_limit(strand: Strand, needed: PerJoint) -> Bool {
+  limit = strand.max_stiffness else strand.stiffness
+  (first, count) = (strand.first_free_joint(), strand.joint_count())
+  strand.has_form(needed)
+    and every joint in 0..count { needed.at(joint) >= strand.stiffness.at(joint) }
+    and every joint in first..count { needed.at(joint) >= limit.at(joint) }
+    and any joint in first..count { needed.at(joint) > limit.at(joint) }
 }
 
 // Only a flagged strand is given a needed stiffness, and it does pass the test at that one. It goes
@@ -103,10 +114,10 @@ spec fn has_true_advice(
 ) -> Bool {
   match corrected.needed_stiffness {
     some(needed) => corrected.status is :unstable
-      and needed > (sculpted.max_stiffness else sculpted.stiffness)
-      and stable_rest_points(sculpted, :uniform(needed), conditions) is not none
+      and is_higher_limit(sculpted, needed)
+      and stable_rest_points(sculpted, needed, conditions) is not none
     none => corrected.status is not :unstable
-      or is_too_soft(sculpted, :uniform(F64.max_value()), conditions)
+      or is_too_soft(sculpted, sculpted.highest_stiffness(), conditions)
   }
 }
 
@@ -117,22 +128,23 @@ fn correct_strand(strand: Strand, conditions: Conditions) -> CorrectedStrand {
   claim is_no_false_alarm(strand, result, conditions)
   claim has_true_advice(strand, result, conditions)
 
+  own = strand.own_stiffness()
   flagged = CorrectedStrand {
     name: strand.name,
     status: :unstable,
     mass: strand.mass,
     point_masses: strand.point_masses,
     pinned_points: if strand.pinned_count() > 1 { strand.pinned_count() } else { none },
-    stiffness: strand.stiffness,
+    stiffness: own,
     rest_points: strand.points,
   }
 
-  if stable_rest_points(strand, :uniform(strand.stiffness), conditions) is some(rest_points) {
+  if stable_rest_points(strand, own, conditions) is some(rest_points) {
     return CorrectedStrand { ..flagged, status: :stable, rest_points }
   }
 
   limit = strand.stiffness_limit()
-  if stiffen(strand, strand.stiffness, limit, conditions) is some(hold) {
+  if stiffen(strand, own, limit, conditions) is some(hold) {
     return CorrectedStrand {
       ..flagged,
       status: :stiffened,
@@ -142,7 +154,7 @@ fn correct_strand(strand: Strand, conditions: Conditions) -> CorrectedStrand {
   }
 
   // This is only advice for the artist, so it may look beyond the limit.
-  needed_stiffness = stiffen(strand, limit, F64.max_value(), conditions)?.stiffness
+  needed_stiffness = stiffen(strand, limit, strand.highest_stiffness(), conditions)?.stiffness
   CorrectedStrand { ..flagged, needed_stiffness }
 }
 

@@ -1,21 +1,22 @@
 import random
+import ./groom { Stiffness }
 import ./model
 import ./samples {
-  are_near, curly, down, pinned, random_vector, ringlet, sideways, straight, up, usual,
+  are_near, curly, down, pinned, random_vector, ringlet, sideways, straight, uneven, up, usual,
 }
 
 test "a strand that holds is given its rest shape" {
-  strand = Strand { ..straight(sideways, 4, 1.0), max_stiffness: 5.0 }
+  strand = Strand { ..straight(sideways, 4, 1.0), max_stiffness: :uniform(5.0) }
   corrected = correct_strand(strand, usual)
-  expect corrected.status == :stable and corrected.stiffness == 1.0
+  expect corrected.status == :stable and corrected.stiffness == :uniform(1.0)
   expect corrected.rest_points[4][1] > 0.1
 }
 
 test "a strand that doesn't hold is flagged, and left as it was sculpted" {
-  limit: Stiffness? = each(none, 0.06)
+  limit: PerJoint? = each(none, :uniform(0.06))
   strand = Strand { ..straight(each(up, sideways), 4, each(0.05, 1e-6)), max_stiffness: limit }
   corrected = correct_strand(strand, usual)
-  expect corrected.needed_stiffness is some(needed) and needed > 0.06
+  expect corrected.needed_stiffness is some(:uniform(needed)) and needed > 0.06
   expect CorrectedStrand { ..corrected, needed_stiffness: none } == CorrectedStrand {
     name: strand.name,
     status: :unstable,
@@ -35,19 +36,18 @@ test "the stiffness that an unstable strand is said to need is enough" (seed: u1
   strand = curly(seed, 1e-4)
   needed = correct_strand(strand, usual).needed_stiffness else panic("it isn't unstable")
   corrected = correct_strand(Strand { ..strand, max_stiffness: needed }, usual)
-  expect corrected.status == :stiffened and corrected.stiffness <= needed
+  expect corrected.status == :stiffened and corrected.stiffness.at(0) <= needed.at(0)
 }
 
 test "the plain model holds a stiffened strand in its sculpted shape" {
-  strand = Strand { ..straight(each(sideways, [0.6, 0.8, 0.0]), 6, 1e-3), max_stiffness: 1.0 }
+  strand = Strand {
+    ..straight(each(sideways, [0.6, 0.8, 0.0]), 6, 1e-3),
+    max_stiffness: :uniform(1.0),
+  }
+
   corrected = correct_strand(strand, usual)
   expect corrected.status == :stiffened
-  hung = model.hang(
-    corrected.rest_points,
-    strand.mass_at_each_point(),
-    :uniform(corrected.stiffness),
-    down,
-  )
+  hung = model.hang(corrected.rest_points, strand.mass_at_each_point(), corrected.stiffness, down)
   expect are_near(hung, strand.points, 1e-8)
 }
 
@@ -60,15 +60,20 @@ test "what's written balances in the sculpted shape, for any masses, size and gr
   masses: List<Mass> = List.filled_by(points.size, _ => rng.float().powi(3))
   firm = 2.0 * gravity.length() * masses.sum() * size * size
   stiffness = if is_soft { firm * (0.0005 + 0.05 * rng.float()) } else { firm }
-  strand = Strand { name: "beads", points, point_masses: masses, stiffness, max_stiffness: firm }
+  strand = Strand {
+    name: "beads",
+    points,
+    point_masses: masses,
+    stiffness: :uniform(stiffness),
+    max_stiffness: :uniform(firm),
+  }
 
   written = correct(Groom { gravity: groom.point_of(gravity), strands: [strand] }, 5.0, 0.001)
   corrected = written.strands[0]
   (rest, kept_masses) = (corrected.rest_points, corrected.point_masses else panic("no masses"))
   expect corrected.status != :unstable
 
-  loaded =
-    model.bent_by_weight(rest, points, kept_masses, :uniform(corrected.stiffness), written.gravity)
+  loaded = model.bent_by_weight(rest, points, kept_masses, corrected.stiffness, written.gravity)
   expect are_near(loaded, points, size * 1e-11)
 
   sculpted = groom.segments_of(points)
@@ -78,7 +83,7 @@ test "what's written balances in the sculpted shape, for any masses, size and gr
 
   // A soft strand can have several valleys, and which it falls into depends on the drag (NOTES.md).
   if is_soft { return }
-  hung = model.hang(rest, kept_masses, :uniform(corrected.stiffness), written.gravity)
+  hung = model.hang(rest, kept_masses, corrected.stiffness, written.gravity)
   expect corrected.status == :stable and are_near(hung, points, size * 1e-9)
 }
 
@@ -107,8 +112,8 @@ test "numbers of any size give finite points, and a stiffness within the limit" 
     name: "odd",
     points,
     mass: F64.from_decimal(1, mass),
-    stiffness: F64.from_decimal(1, min(stiffness, limit)),
-    max_stiffness: F64.from_decimal(1, max(stiffness, limit)),
+    stiffness: :uniform(F64.from_decimal(1, min(stiffness, limit))),
+    max_stiffness: :uniform(F64.from_decimal(1, max(stiffness, limit))),
   }
 
   corrected = correct_strand(strand, Conditions {
@@ -117,7 +122,7 @@ test "numbers of any size give finite points, and a stiffness within the limit" 
   })
 
   expect corrected.rest_points.all(point => groom.vector_of(point).is_finite())
-  expect strand.stiffness <= corrected.stiffness <= strand.stiffness_limit()
+  expect strand.stiffness.at(0) <= corrected.stiffness.at(0) <= strand.stiffness_limit().at(0)
 }
 
 test "a bead on a weightless strand is raised by its sag, P L^3 / 3 EI, and its masses are kept" {
@@ -142,42 +147,97 @@ test "a ringlet that's passed doesn't fall into another curl" {
       [0.025, -0.18, -0.003],
     ],
     mass: 1.6e-6 * 9.81,
-    stiffness: 8e-9,
-    max_stiffness: 8e-8,
+    stiffness: :uniform(8e-9),
+    max_stiffness: :uniform(8e-8),
   }
 
   corrected = correct_strand(strand, usual)
-  hung = model.hang(
-    corrected.rest_points,
-    strand.mass_at_each_point(),
-    :uniform(corrected.stiffness),
-    down,
-  )
+  hung = model.hang(corrected.rest_points, strand.mass_at_each_point(), corrected.stiffness, down)
   expect are_near(hung, strand.points, 1e-9)
   expect corrected.status == :stiffened
 }
 
 // Each is stiffened, so that its headroom keeps it clear of the line between two valleys.
 test "a curl falls into its sculpted shape, whether its joints or the air slow it" (seed: u8) {
-  strand = Strand { ..ringlet(seed, 1e-3), max_stiffness: 1.0 }
+  strand = Strand { ..ringlet(seed, 1e-3), max_stiffness: :uniform(1.0) }
   corrected = correct_strand(strand, usual)
   expect corrected.status == :stiffened
 
   (rest, masses) = (corrected.rest_points, strand.mass_at_each_point())
-  hung = model.hang(rest, masses, :uniform(corrected.stiffness), down, rate: 0.01)
-  sunk = model.sink(rest, masses, :uniform(corrected.stiffness), down)
+  hung = model.hang(rest, masses, corrected.stiffness, down, rate: 0.01)
+  sunk = model.sink(rest, masses, corrected.stiffness, down)
   expect are_near(hung, strand.points, 1e-9) and are_near(sunk, strand.points, 1e-3)
 }
 
 test "a pinned curl falls into its sculpted shape, with the pins that are written" (seed: u8) {
   count = 2 + Int(seed) % 5
-  strand = pinned(count, Strand { ..ringlet(seed, 1e-5), max_stiffness: 1.0 })
+  strand = pinned(count, Strand { ..ringlet(seed, 1e-5), max_stiffness: :uniform(1.0) })
   corrected = correct_strand(strand, usual)
   expect corrected.status == :stiffened and corrected.pinned_points == count
   expect corrected.rest_points[..count] == strand.points[..count]
 
   (rest, masses) = (corrected.rest_points, strand.mass_at_each_point())
-  hung = model.hang(rest, masses, :uniform(corrected.stiffness), down, count, rate: 0.01)
-  sunk = model.sink(rest, masses, :uniform(corrected.stiffness), down, count)
+  hung = model.hang(rest, masses, corrected.stiffness, down, count, rate: 0.01)
+  sunk = model.sink(rest, masses, corrected.stiffness, down, count)
   expect are_near(hung, strand.points, 1e-9) and are_near(sunk, strand.points, 1e-3)
+}
+
+test "a list of equal values gets what the one number does" (seed: u16) {
+  strand = Strand { ..curly(seed, 0.02), max_stiffness: :uniform(0.1) }
+  listed = Strand { ..strand, stiffness: :listed(List.filled(strand.joint_count(), 0.02)) }
+  plain = correct_strand(strand, usual)
+  expect correct_strand(listed, usual) == CorrectedStrand {
+    ..plain,
+    stiffness: :listed(strand.free_joints(plain.stiffness)),
+    needed_stiffness: plain.needed_stiffness.map(s => PerJoint.listed(strand.free_joints(s))),
+  }
+}
+
+test "a flagged strand needs its limits times one factor, and holds when it's given those" (
+  seed: u8,
+) {
+  count = 1 + Int(seed) % 5
+  soft = pinned(count, ringlet(seed, 1e-7))
+  limit = uneven(soft, 1e-6, seed)
+  strand = Strand { ..soft, max_stiffness: limit }
+  flagged = correct_strand(strand, usual)
+  expect flagged.stiffness == :listed(List.filled(7, 1e-7))
+
+  needed = flagged.needed_stiffness else panic("it isn't unstable")
+  for joint in 0..count - 1 { expect needed.at(joint) == 1e-7 }
+  factor = needed.at(6) / limit.at(6)
+  for joint in count - 1..7 {
+    expect (needed.at(joint) / limit.at(joint) / factor).is_near(1.0, 0.0101)
+  }
+
+  corrected = correct_strand(Strand { ..strand, max_stiffness: needed }, usual)
+  expect corrected.status == :stiffened
+
+  (rest, masses) = (corrected.rest_points, strand.mass_at_each_point())
+  hung = model.hang(rest, masses, corrected.stiffness, down, count, rate: 0.01)
+  sunk = model.sink(rest, masses, corrected.stiffness, down, count)
+  expect are_near(hung, strand.points, 1e-9) and are_near(sunk, strand.points, 1e-3)
+}
+
+test "joints of any sizes give finite points, and stay within their own limits" (
+  joints: [(Magnitude, Magnitude); 3],
+  pins: u8,
+) {
+  low: List<Stiffness> = joints[..].map(((a, b)) => F64.from_decimal(1, min(a, b)))
+  high: List<Stiffness> = joints[..].map(((a, b)) => F64.from_decimal(1, max(a, b)))
+  strand = pinned(1 + Int(pins) % 4, Strand {
+    ..straight([0.6, 0.8, 0.0], 3, 1.0),
+    stiffness: :listed(low),
+    max_stiffness: :listed(high),
+  })
+
+  corrected = correct_strand(strand, usual)
+  expect corrected.rest_points.all(point => groom.vector_of(point).is_finite())
+  for joint in 0..3 {
+    expect low[joint] <= corrected.stiffness.at(joint) <= high[joint]
+  }
+
+  // A stiffness of 1 is plenty for this strand.
+  if high.all(limit => limit >= 1.0) { expect corrected.status != :unstable }
+  expect (corrected.status == :unstable) == (corrected.needed_stiffness is not none)
 }

@@ -3,18 +3,18 @@ import ./model
 import ./samples { are_near, curly, down, pinned, ringlet, sideways, straight, uneven, up, usual }
 
 fn holds(strand: Strand, conditions: Conditions = usual) -> Bool {
-  stable_rest_points(strand, :uniform(strand.stiffness), conditions) is not none
+  stable_rest_points(strand, strand.stiffness, conditions) is not none
 }
 
 test "the plain model hangs a stable rest shape in the sculpted shape" (seed: u16) {
   // At 0.3, a long strand that points upward can truly topple. At 1, none of these can.
   strand = curly(seed, each(0.3, 1.0))
-  points = stable_rest_points(strand, :uniform(strand.stiffness), usual) else {
-    expect strand.stiffness == 0.3
+  points = stable_rest_points(strand, strand.stiffness, usual) else {
+    expect strand.stiffness == :uniform(0.3)
     return
   }
 
-  hung = model.hang(points, strand.mass_at_each_point(), :uniform(strand.stiffness), down)
+  hung = model.hang(points, strand.mass_at_each_point(), strand.stiffness, down)
   expect are_near(hung, strand.points, 1e-9)
 }
 
@@ -99,7 +99,7 @@ test "repeated points don't change the verdict" {
 test "a scene's units don't change the verdict" (seed: u16) {
   meters = curly(seed, 0.08)
   points = meters.points.map(point => groom.point_of(groom.vector_of(point) * 100.0))
-  centimeters = Strand { ..meters, points, mass: 1000.0, stiffness: 0.08 * 1e9 }
+  centimeters = Strand { ..meters, points, mass: 1000.0, stiffness: :uniform(0.08 * 1e9) }
   expect holds(centimeters, Conditions { ..usual, gravity: [0.0, -100.0, 0.0] }) == holds(meters)
 }
 
@@ -110,8 +110,8 @@ test "a leaning segment topples if its spring is weaker than gravity's pull away
 
 test "a strand within 0.1% of toppling still hangs in the sculpted shape" {
   strand = curly(9474, 0.3)
-  points = stable_rest_points(strand, :uniform(strand.stiffness), usual) else panic("it's unstable")
-  hung = model.hang(points, strand.mass_at_each_point(), :uniform(strand.stiffness), down)
+  points = stable_rest_points(strand, strand.stiffness, usual) else panic("it's unstable")
+  hung = model.hang(points, strand.mass_at_each_point(), strand.stiffness, down)
   expect are_near(hung, strand.points, 1e-9)
   expect not holds(curly(9474, 0.2997))
 }
@@ -129,24 +129,22 @@ const arch = Strand {
     [0.03, 0.01, 0.05],
   ],
   mass: 1.0644e-6 * 9.81,
-  stiffness: 8e-9,
+  stiffness: :uniform(8e-9),
 }
 
 test "a strand that survives nudges, but falls elsewhere from its rest shape, doesn't hold" {
   strand = each(arch, curly(33604, 0.3))
-  shape =
-    rest.rest_shape(strand, :uniform(strand.stiffness), down) else panic("it has no rest shape")
-  rod = Rod(strand, shape.points, :uniform(strand.stiffness), down)
-  hung = model.hang(shape.points, strand.mass_at_each_point(), :uniform(strand.stiffness), down)
+  shape = rest.rest_shape(strand, strand.stiffness, down) else panic("it has no rest shape")
+  rod = Rod(strand, shape.points, strand.stiffness, down)
+  hung = model.hang(shape.points, strand.mass_at_each_point(), strand.stiffness, down)
   expect survives_nudges(strand, rod, shape.sculpted_pose, usual) and drift(strand, hung) > 0.1
   expect not holds(strand)
 }
 
 // Says whether the strand falls into place with drag on its segments, in its joints and from air.
 fn falls_in_turn(strand: Strand) -> List<Bool> {
-  shape =
-    rest.rest_shape(strand, :uniform(strand.stiffness), down) else panic("it has no rest shape")
-  rod = Rod(strand, shape.points, :uniform(strand.stiffness), down)
+  shape = rest.rest_shape(strand, strand.stiffness, down) else panic("it has no rest shape")
+  rod = Rod(strand, shape.points, strand.stiffness, down)
   Damping.all.map(damping => settles_in_place(strand, rod, released(rod), damping, usual.tolerance))
 }
 
@@ -162,7 +160,7 @@ test "a curl doesn't hold if it falls elsewhere only with drag in its joints" {
     [0.031, -0.072, -0.002],
   ]
 
-  strand = Strand { name: "curl", points, mass: 1.3e-6 * 9.81, stiffness: 8e-9 }
+  strand = Strand { name: "curl", points, mass: 1.3e-6 * 9.81, stiffness: :uniform(8e-9) }
   expect falls_in_turn(strand) == [true, false, true] and not holds(strand)
 }
 
@@ -179,7 +177,7 @@ const air_curl = Strand {
     [0.059, -0.165, 0.012],
   ],
   mass: 1.7e-6 * 9.81,
-  stiffness: 8e-9,
+  stiffness: :uniform(8e-9),
 }
 
 test "a curl doesn't hold if it falls elsewhere only through air" {
@@ -209,7 +207,7 @@ test "a meter of limp hair that hangs from a bend holds" {
     points.push(groom.point_of(position))
   }
 
-  expect holds(Strand { name: "long", points, mass: 6.5e-6 * 9.81, stiffness: 8e-9 })
+  expect holds(Strand { name: "long", points, mass: 6.5e-6 * 9.81, stiffness: :uniform(8e-9) })
 }
 
 test "a column that's pinned to half its height holds eight times Greenhill's load" {

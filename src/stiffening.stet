@@ -1,20 +1,20 @@
-// The search for a stiffness at which a soft strand holds its shape.
-import ./groom { Point, Stiffness, Strand }
+// The search for the factor by which a soft strand has to be stiffened to hold its shape.
+import ./groom { PerJoint, Point, Stiffness, Strand }
 import ./stability { Conditions, stable_rest_points }
 
-// The search ends when a stiffness that holds is within this ratio of one that doesn't.
+// The search ends when a factor that holds is within this ratio of one that doesn't.
 const precision = 1.02
 
 // A strand that only just holds would fall in a simulator that differs by a hair.
 const headroom = 1.1
 
-pub data Hold { stiffness: Stiffness, rest_points: List<Point> }
+pub data Hold { stiffness: PerJoint, rest_points: List<Point> }
 
-fn hold_at(strand: Strand, stiffness: Stiffness, conditions: Conditions) -> Hold? {
-  claim identical(result?.rest_points, stable_rest_points(strand, :uniform(stiffness), conditions))
+fn hold_at(strand: Strand, stiffness: PerJoint, conditions: Conditions) -> Hold? {
+  claim identical(result?.rest_points, stable_rest_points(strand, stiffness, conditions))
   claim if result is some(hold) { identical(hold.stiffness, stiffness) }
 
-  Hold { stiffness, rest_points: try stable_rest_points(strand, :uniform(stiffness), conditions) }
+  Hold { stiffness, rest_points: try stable_rest_points(strand, stiffness, conditions) }
 }
 
 // Rounds up to three significant digits, for a number that an artist can read and type.
@@ -29,41 +29,62 @@ fn round_up(number: F64) -> F64 {
   F64.from_decimal(digits, exponent)
 }
 
-// Looks above `too_soft` for the least stiffness that holds, and adds what headroom the ceiling
-// allows. Returns none if the strand doesn't hold even at the ceiling.
+spec fn is_between(strand: Strand, low: PerJoint, stiffness: PerJoint, high: PerJoint) -> Bool {
+  every joint in 0..strand.joint_count() { low.at(joint) <= stiffness.at(joint) <= high.at(joint) }
+}
+
+// Raises each joint that can bend to what `wanted` makes of it, but no further than its ceiling.
+fn raised(
+  strand: Strand,
+  start: PerJoint,
+  ceiling: PerJoint,
+  wanted: fn(Stiffness) -> F64,
+) -> PerJoint {
+  strand.stiffness_with(joint => wanted(start.at(joint)).clamp(start.at(joint), ceiling.at(joint)))
+}
+
+// Multiplies the joints that can bend by the least factor that holds, each up to its own ceiling,
+// and adds what headroom that allows. Returns none if the strand doesn't hold even at the ceiling.
 pub fn stiffen(
   strand: Strand,
-  too_soft: Stiffness,
-  ceiling: Stiffness,
+  too_soft: PerJoint,
+  ceiling: PerJoint,
   conditions: Conditions,
 ) -> Hold? {
-  require too_soft <= ceiling
-
-  claim (result is none) == (stable_rest_points(strand, :uniform(ceiling), conditions) is none)
+  claim (result is none) == (stable_rest_points(strand, ceiling, conditions) is none)
   claim if result is some(hold) {
-    too_soft <= hold.stiffness <= ceiling
-      and identical(
-        stable_rest_points(strand, :uniform(hold.stiffness), conditions),
-        hold.rest_points,
-      )
+    is_between(strand, too_soft, hold.stiffness, ceiling)
+      and identical(stable_rest_points(strand, hold.stiffness, conditions), hold.rest_points)
   }
 
-  var soft = too_soft, firm = try hold_at(strand, ceiling, conditions)
-  while firm.stiffness > soft * precision {
-    invariant too_soft <= soft and too_soft <= firm.stiffness <= ceiling
+  var best = try hold_at(strand, ceiling, conditions)
 
-    // `firm` has always passed the test, so the answer holds even if a firmer strand might not.
-    invariant identical(
-      stable_rest_points(strand, :uniform(firm.stiffness), conditions),
-      firm.rest_points,
-    )
-
-    middle = soft.sqrt() * firm.stiffness.sqrt()
-    if not (soft < middle < firm.stiffness) { break }  // The tiniest floats are over 2% apart.
-    if hold_at(strand, middle, conditions) is some(hold) { firm = hold } else { soft = middle }
+  // A factor could overflow, so the search is for what it makes of the softest joint. At `firm`,
+  // every joint has reached its ceiling to begin with.
+  softest = strand.free_joints(too_soft).min() else return best
+  var soft = softest, firm = softest
+  for joint in strand.first_free_joint()..strand.joint_count() {
+    firm = max(firm, ceiling.at(joint) / (too_soft.at(joint) / softest))
   }
 
-  padded = min(round_up(firm.stiffness * headroom), ceiling)
-  if padded > firm.stiffness and hold_at(strand, padded, conditions) is some(hold) { return hold }
-  firm
+  while firm > soft * precision {
+    invariant is_between(strand, too_soft, best.stiffness, ceiling)
+
+    // `best` has always passed the test, so the answer holds even if a firmer strand might not.
+    invariant identical(stable_rest_points(strand, best.stiffness, conditions), best.rest_points)
+
+    middle = soft.sqrt() * firm.sqrt()
+    if not (soft < middle < firm) { break }  // The tiniest floats are over 2% apart.
+    trial = raised(strand, too_soft, ceiling, stiffness => middle * (stiffness / softest))
+    if hold_at(strand, trial, conditions) is some(hold) {
+      best = hold
+      firm = middle
+    } else {
+      soft = middle
+    }
+  }
+
+  padded = raised(strand, best.stiffness, ceiling, stiffness => round_up(stiffness * headroom))
+  if padded != best.stiffness and hold_at(strand, padded, conditions) is some(hold) { return hold }
+  best
 }

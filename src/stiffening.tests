@@ -1,9 +1,12 @@
+import ./groom { Mass }
 import ./samples { straight, up, usual }
 
 // This one stands if its stiffness is over a quarter.
 const spike = straight(up, 1, 0.01)
 
-fn stiffness_under(ceiling: Stiffness) -> F64? { stiffen(spike, 0.01, ceiling, usual)?.stiffness }
+fn stiffness_under(ceiling: Stiffness) -> F64? {
+  stiffen(spike, spike.stiffness, :uniform(ceiling), usual)?.stiffness.at(0)
+}
 
 test "a strand gets 10% to 14% more than it needs, however high the ceiling is" {
   ceiling = each(0.3, 1.0, 1e9, F64.max_value())
@@ -16,7 +19,38 @@ test "a ceiling that's too low gives nothing" { expect stiffness_under(each(0.01
 
 test "the search ends among the smallest floats" {
   weightless = Strand { ..spike, mass: 0.0 }
-  expect stiffen(weightless, 5e-324, 1.0, usual) is some(hold) and hold.stiffness < 1e-320
+  expect stiffen(weightless, :uniform(5e-324), :uniform(1.0), usual) is some(hold)
+    and hold.stiffness.at(0) < 1e-320
+}
+
+// With joints of stiffness a and b, it stands if (2a + b - 2)(b - 1) is over b squared.
+fn column(stiffness: PerJoint, limit: PerJoint) -> Strand {
+  point_masses: List<Mass> = [0.0, 1.0, 1.0]
+  points = straight([0.0, 2.0, 0.0], 2, 1.0).points
+  Strand { name: "column", points, point_masses, stiffness, max_stiffness: limit }
+}
+
+fn stiffened(strand: Strand) -> List<Stiffness> {
+  hold = stiffen(strand, strand.own_stiffness(), strand.stiffness_limit(), usual)
+  strand.free_joints(hold?.stiffness else panic("it doesn't hold at its limits"))
+}
+
+test "joints with room are multiplied by one factor, and each is rounded" {
+  // It needs a factor of 1.5, whichever joint is the softer.
+  limit = PerJoint.uniform(each(9.0, F64.max_value()))
+  (root, tip) = each((2.5 / 1.5, 1.0), (1.625 / 1.5, 5.0 / 1.5))
+  joints = stiffened(column(:listed([root, tip]), limit))
+  expect 1.65 <= joints[0] / root <= 1.7 and 1.65 <= joints[1] / tip <= 1.7
+  expect (joints[0] / root).is_near(joints[1] / tip, 0.01)
+  expect joints.all(joint => round_up(joint) == joint)
+}
+
+test "the others go on rising after one joint has stopped at its limit, which isn't rounded" {
+  // With that tip, the root needs 2.5.
+  [root, tip] = stiffened(
+    column(:uniform(each(1.0, 1e-300)), :listed([each(9.0, 1e300), 1.500001]))
+  ) else panic("it has two joints")
+  expect 2.749 <= root <= 2.81 and tip == 1.500001
 }
 
 expect round_up(0.27501) == 0.276
