@@ -9,7 +9,9 @@ pub type Vector = Vec3<F64>
 pub type Point = [F64; 3]
 
 pub type Mass = F64 where it >= 0.0, "can't be negative"
-pub type Stiffness = F64 where it > 0.0, "must be more than 0"
+
+pub type Stiffness = F64
+  where it > 0.0, "must be more than 0", it <= F64.max_value(), "is out of range"
 
 // One stiffness for every joint, or one for each, starting with the scalp's.
 pub type PerJoint = uniform(Stiffness) | listed(List<Stiffness>)
@@ -92,6 +94,7 @@ fn pin_by_default(edit strands: [Strand], count: WholeNumber) {
 // How many points, from the root, are held where they were sculpted.
 pub fn Strand.pinned_count(self) -> Size {
   claim 1 <= result <= @points.size
+  claim (@pinned_points else 1.0).to_int() == result
 
   (@pinned_points else 1.0).to_int(1, @points.size) else panic("a strand's pins are in range")
 }
@@ -140,17 +143,32 @@ pub fn Strand.stiffness_with(self, value: fn(Size) -> Stiffness) -> PerJoint {
 }
 
 // The stiffness that the artist gave, in the form that it's written in.
-pub fn Strand.own_stiffness(self) -> PerJoint { @stiffness_with(joint => @stiffness.at(joint)) }
+pub fn Strand.own_stiffness(self) -> PerJoint {
+  claim @has_form(result)
+  claim every joint in 0..@joint_count() { result.at(joint) == @stiffness.at(joint) }
+
+  @stiffness_with(joint => @stiffness.at(joint))
+}
 
 // The most that the artist allows, at the joints that can bend. A strand that gives no limit
 // mustn't be stiffened at all.
 pub fn Strand.stiffness_limit(self) -> PerJoint {
+  claim @has_form(result)
+  claim every joint in @first_free_joint()..@joint_count() {
+    result.at(joint) == (@max_stiffness else @stiffness).at(joint)
+  }
+
   limit = @max_stiffness else @stiffness
   @stiffness_with(joint => limit.at(joint))
 }
 
 // The most that any limit could allow.
-pub fn Strand.highest_stiffness(self) -> PerJoint { @stiffness_with(_ => F64.max_value()) }
+pub fn Strand.highest_stiffness(self) -> PerJoint {
+  claim @has_form(result)
+  claim every joint in @first_free_joint()..@joint_count() { result.at(joint) == F64.max_value() }
+
+  @stiffness_with(_ => F64.max_value())
+}
 
 pub fn vector_of(point: Point) -> Vector { vec3(point[0], point[1], point[2]) }
 

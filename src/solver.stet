@@ -102,7 +102,7 @@ spec fn is_higher_limit(strand: Strand, needed: PerJoint) -> Bool {
   strand.has_form(needed)
     and every joint in 0..count { needed.at(joint) >= strand.stiffness.at(joint) }
     and every joint in first..count { needed.at(joint) >= limit.at(joint) }
-    and any joint in first..count { needed.at(joint) > limit.at(joint) }
+    and any joint in 0..count { needed.at(joint) > limit.at(joint) }
 }
 
 // Only a flagged strand is given a needed stiffness, and it does pass the test at that one. It goes
@@ -155,6 +155,10 @@ fn correct_strand(strand: Strand, conditions: Conditions) -> CorrectedStrand {
 
   // This is only advice for the artist, so it may look beyond the limit.
   needed_stiffness = stiffen(strand, limit, strand.highest_stiffness(), conditions)?.stiffness
+  proof if needed_stiffness is some(needed) {
+    stiffening.is_same_unless_raised(strand, limit, needed)
+  }
+
   CorrectedStrand { ..flagged, needed_stiffness }
 }
 

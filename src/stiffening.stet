@@ -29,8 +29,24 @@ fn round_up(number: F64) -> F64 {
   F64.from_decimal(digits, exponent)
 }
 
+// Both are in the form that the strand's stiffness is written in, and no joint is softer in `high`.
+spec fn is_at_most(strand: Strand, low: PerJoint, high: PerJoint) -> Bool {
+  strand.has_form(low)
+    and strand.has_form(high)
+    and every joint in 0..strand.joint_count() { low.at(joint) <= high.at(joint) }
+}
+
 spec fn is_between(strand: Strand, low: PerJoint, stiffness: PerJoint, high: PerJoint) -> Bool {
-  every joint in 0..strand.joint_count() { low.at(joint) <= stiffness.at(joint) <= high.at(joint) }
+  is_at_most(strand, low, stiffness) and is_at_most(strand, stiffness, high)
+}
+
+pub proof fn is_same_unless_raised(strand: Strand, low: PerJoint, high: PerJoint) {
+  require is_at_most(strand, low, high)
+
+  claim identical(low, high)
+    or any joint in 0..strand.joint_count() { high.at(joint) > low.at(joint) }
+
+  prove low.at(0) <= high.at(0)
 }
 
 // Raises each joint that can bend to what `wanted` makes of it, but no further than its ceiling.
@@ -40,6 +56,10 @@ fn raised(
   ceiling: PerJoint,
   wanted: fn(Stiffness) -> F64,
 ) -> PerJoint {
+  proved require is_at_most(strand, start, ceiling)
+
+  claim is_between(strand, start, result, ceiling)
+
   strand.stiffness_with(joint => wanted(start.at(joint)).clamp(start.at(joint), ceiling.at(joint)))
 }
 
@@ -51,6 +71,8 @@ pub fn stiffen(
   ceiling: PerJoint,
   conditions: Conditions,
 ) -> Hold? {
+  proved require is_at_most(strand, too_soft, ceiling)
+
   claim (result is none) == (stable_rest_points(strand, ceiling, conditions) is none)
   claim if result is some(hold) {
     is_between(strand, too_soft, hold.stiffness, ceiling)
