@@ -1,5 +1,6 @@
 #!/usr/bin/env python3
-"""Runs the built program, $PROGRAM, on a whole head of hair and on one very long chain.
+"""Runs the built program, $PROGRAM, on a whole head of hair and on one very long chain, and then
+on both with pins and with a stiffness for each joint.
 
 It checks the rules on the files themselves, with physics of its own. Arguments can set the number
 of strands and the chain's number of points.
@@ -48,18 +49,32 @@ def guide(name, point_count, rng):
     return dict(name=name, points=points, mass=6.5e-6 * length, stiffness=8e-9, max_stiffness=4e-8)
 
 
+def tapered(strand, rng):
+    """The strand with pins, softer toward its tip, and with room to stiffen just its root third."""
+    joint_count = len(strand["points"]) - 1
+    stiffness = [8e-9 * (1 - 0.8 * i / joint_count) for i in range(joint_count)]
+    limit = [own * 5 if i < joint_count / 3 else own for i, own in enumerate(stiffness)]
+    return dict(strand, pinned_points=rng.randint(1, 4), stiffness=stiffness, max_stiffness=limit)
+
+
+def at_each_joint(stiffness, strand):
+    return stiffness if isinstance(stiffness, list) else [stiffness] * (len(strand["points"]) - 1)
+
+
 def check_balance(strand, corrected):
     """Bending the rest shape by the sculpted shape's torques has to give the sculpted shape."""
     points, rest = strand["points"], corrected["rest_points"]
     lengths = [math.dist(a, b) for a, b in zip(points, points[1:])]
     shares = [(a + b) / 2 for a, b in zip([0] + lengths, lengths + [0])]
     mass_per_length = strand["mass"] / sum(lengths)
-    axes, position = [[1, 0, 0], [0, 1, 0], [0, 0, 1]], rest[0]
-    for joint in range(len(lengths)):
+    stiffness = at_each_joint(corrected["stiffness"], strand)
+    last_pin = corrected.get("pinned_points", 1) - 1
+    axes, position = [[1, 0, 0], [0, 1, 0], [0, 0, 1]], rest[last_pin]
+    for joint in range(last_pin, len(lengths)):
         lever = [0, 0, 0]
         for i in range(joint + 1, len(points)):
             lever = add(lever, add(points[i], points[joint], -1), shares[i] * mass_per_length)
-        bend = [x * shares[joint] / corrected["stiffness"] for x in cross(lever, GRAVITY)]
+        bend = [x * shares[joint] / stiffness[joint] for x in cross(lever, GRAVITY)]
         axes = [rotate(axis, bend) for axis in axes]
         for axis, amount in zip(axes, add(rest[joint + 1], rest[joint], -1)):
             position = add(position, axis, amount)
@@ -80,9 +95,15 @@ def solve(strands):
     assert [result["name"] for result in results] == [strand["name"] for strand in strands]
     for strand, result in zip(strands, results):
         assert len(result["rest_points"]) == len(strand["points"])
-        assert result["rest_points"][0] == strand["points"][0]
-        assert strand["stiffness"] <= result["stiffness"] <= strand["max_stiffness"]
-        assert (result["stiffness"] > strand["stiffness"]) == (result["status"] == "stiffened")
+        pins = strand.get("pinned_points", 1)
+        assert result.get("pinned_points") == (pins if pins > 1 else None)
+        assert result["rest_points"][:pins] == strand["points"][:pins]
+        own, written, limit = (
+            at_each_joint(stiffness, strand)
+            for stiffness in (strand["stiffness"], result["stiffness"], strand["max_stiffness"])
+        )
+        assert len(written) == len(own) and all(a <= b <= c for a, b, c in zip(own, written, limit))
+        assert (written != own) == (result["status"] == "stiffened")
 
     listed = [line.split()[1] for line in run.stdout.splitlines()[1:-1]]
     assert listed == [result["name"] for result in results if result["status"] != "stable"]
@@ -93,13 +114,22 @@ def solve(strands):
 strand_count, chain_points = map(int, sys.argv[1:] or [5000, 20000])
 rng = random.Random(1)
 head = [guide(f"guide_{i}", 32, rng) for i in range(strand_count)]
-results = solve(head)
-assert {result["status"] for result in results} == {"stable", "stiffened", "unstable"}
-for strand, result in zip(head[:500], results):
-    if result["status"] != "unstable":
-        check_balance(strand, result)
+for strands in head, [tapered(strand, rng) for strand in head[: strand_count // 5]]:
+    results = solve(strands)
+    assert {result["status"] for result in results} == {"stable", "stiffened", "unstable"}
+    for strand, result in zip(strands[:500], results):
+        if result["status"] != "unstable":
+            check_balance(strand, result)
 
 # An upright column of unit weight and length stands at a stiffness of 1 / 7.837.
 column = [[0, i / (chain_points - 1), 0] for i in range(chain_points)]
 [result] = solve([dict(name="column", points=column, mass=1 / 9.81, stiffness=0.01, max_stiffness=1)])
 assert 1.1 <= result["stiffness"] * 7.837 <= 1.14, result["stiffness"]
+
+# Pinned to half its height, it needs an eighth of that, and its pinned joints need nothing.
+pins = chain_points // 2
+stiffness = [0.001] * (chain_points - 1)
+pinned = dict(name="pinned", points=column, mass=1 / 9.81, pinned_points=pins)
+[result] = solve([dict(pinned, stiffness=stiffness, max_stiffness=1)])
+assert result["stiffness"][: pins - 1] == stiffness[: pins - 1]
+assert all(1.1 <= joint * 8 * 7.837 <= 1.14 for joint in result["stiffness"][pins - 1 :])
