@@ -17,9 +17,10 @@ None.
 - Stiffening multiplies the joints that can bend by the least factor that holds, found to within 2%,
   plus 10% of headroom. Each raised joint is rounded up to three digits, and its limit comes before
   the headroom and the rounding. A stable strand needs no headroom.
-- A `needed_stiffness` is the limits of the joints that can bend times one factor, found the same way.
+- A `needed_stiffness` is the limits of the joints that can bend, times one factor that's found the
+  same way.
 - A strand with nothing left to bend is stable. That includes one whose free points all lie on its
-  last pinned point.
+  last pinned point, unless its weight overflows.
 - A strand also fails the stability test if gravity would bend one of its joints by half a turn, or
   if it hasn't come to rest after 1,000 steps.
 - If no stiffness at all would hold a strand, as when its weight overflows, it has no

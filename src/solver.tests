@@ -81,7 +81,7 @@ test "what's written balances in the sculpted shape, for any masses, size and gr
     expect segment.length().is_near(sculpted[i].length(), size * 1e-14)
   }
 
-  // A soft strand can have several valleys, and which it falls into depends on the drag (NOTES.md).
+  // A soft strand can have several valleys, and which it falls into depends on the drag.
   if is_soft { return }
   hung = model.hang(rest, kept_masses, corrected.stiffness, written.gravity)
   expect corrected.status == :stable and are_near(hung, points, size * 1e-9)
