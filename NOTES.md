@@ -1,7 +1,10 @@
 # Notes
 
 ## Open questions
-None.
+- **Should a strand be listed when its limits leave it little headroom?** The 10% goes only to joints
+  that have room. If a curl's weak joints are at their limits, it can pass with under 2% to spare,
+  and then fall elsewhere in a simulator whose air differs slightly from README.md's. It's marked
+  `stiffened` like any other, since the limit comes before the headroom.
 
 ## Rules that must always hold
 1. Every strand keeps its name, its place in the order and its number of points.

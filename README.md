@@ -71,8 +71,9 @@ Summing torques backward from the tip gives each joint's bend under gravity, and
 gives the rest shape. The stability test then bends the sculpted strand's free part in four directions
 in turn, and each time lets it sink slowly until it stops. It also lets it go from its rest shape
 three times, since where a curl falls depends on what slows it: a drag on each segment's turning,
-friction in the joints, or air. Each time, every point has to settle within the tolerance of its
-sculpted place. That's a fraction of the whole strand's length, pinned or not.
+friction in the joints, or air, which includes 1% of the first kind. Each time, every point has to
+settle within the tolerance of its sculpted place. That's a fraction of the whole strand's length,
+pinned or not.
 
 On four cores, 5,000 strands of 32 points take about 10 seconds, and 100,000 about five minutes.
 Time grows in step with the points, except that rounding slows a single strand of over 60,000.

@@ -117,12 +117,13 @@ fn solution_of(take system: List<List<F64>>) -> List<F64> {
 const axes: [Vec3<F64>; 3] = [vec3(1.0, 0.0, 0.0), vec3(0.0, 1.0, 0.0), vec3(0.0, 0.0, 1.0)]
 
 // Returns how far each joint turns in a moment, toward the bends that it still `lacks`. Its spring
-// gives way as it turns, and the air holds back all the points beyond it.
+// gives way as it turns, and the air holds back all the points and the segments beyond it.
 fn turns_in_air(
   loaded: [Point],
   lacks: [Vec3<F64>],
   stiffness: PerJoint,
   drag_per_length: F64,
+  drag_per_segment: F64,
   pinned: Int,
 ) -> List<Vec3<F64>> {
   points = vectors_of(loaded)
@@ -145,6 +146,10 @@ fn turns_in_air(
     var equation = List.filled(size, 0.0)
     equation[row] = spring
     for column in 0..size {
+      if row % 3 == column % 3 and min(row, column) / 3 + 1 >= pinned {
+        equation[column] += drag_per_segment * F64(lacks.size - max(row, column) / 3)
+      }
+
       for i, share in shares {
         equation[column] += drag_per_length * share * moves[row][i].dot(moves[column][i])
       }
@@ -158,16 +163,20 @@ fn turns_in_air(
 }
 
 // Returns where a strand with this rest shape hangs, if it sinks there through thick air.
+// - `spin` is the share of the air's drag that also resists the free segments' turning.
 pub fn sink(
   rest_points: [Point],
   masses: [F64],
   stiffness: PerJoint,
   gravity: Point,
   pinned: Int = 1,
+  spin: F64 = 0.0,
 ) -> List<Point> {
   // In free fall, the strand would move a hundredth of its length in each round.
   length = groom.length_of(rest_points)
   drag_per_length = masses.sum() * vectors_of([gravity])[0].length() / (0.01 * length * length)
+  free_length = groom.length_of(rest_points[pinned - 1..])
+  drag_per_segment = spin * drag_per_length * free_length.powi(3) / F64(rest_points.size - pinned)
 
   var points = copy rest_points, bends = List.filled(rest_points.size - 1, Vec3<F64>.zero())
   for _ in 0..200_000 {
@@ -177,7 +186,9 @@ pub fn sink(
 
     // A turn carries all the joints beyond it around too.
     var carried = Quat<F64>.identity()
-    for joint, turn in turns_in_air(points, lacks, stiffness, drag_per_length, pinned) {
+    for joint, turn in turns_in_air(
+      points, lacks, stiffness, drag_per_length, drag_per_segment, pinned,
+    ) {
       before = carried
       carried = Quat.from_rotation_vector(turn).times(carried)
       bend = carried.times(Quat.from_rotation_vector(bends[joint])).times(before.inverse())

@@ -193,9 +193,7 @@ test "a list of equal values gets what the one number does" (seed: u16) {
   }
 }
 
-test "a flagged strand needs its limits times one factor, and holds when it's given those" (
-  seed: u8,
-) {
+fn check_advice_for_uneven_curl(seed: u8) {
   count = 1 + Int(seed) % 5
   soft = pinned(count, ringlet(seed, 1e-7))
   limit = uneven(soft, 1e-6, seed)
@@ -213,10 +211,21 @@ test "a flagged strand needs its limits times one factor, and holds when it's gi
   corrected = correct_strand(Strand { ..strand, max_stiffness: needed }, usual)
   expect corrected.status == :stiffened
 
+  // Its limits can leave it next to no headroom, so the air has to be just what README.md says.
   (rest, masses) = (corrected.rest_points, strand.mass_at_each_point())
   hung = model.hang(rest, masses, corrected.stiffness, down, count, rate: 0.01)
-  sunk = model.sink(rest, masses, corrected.stiffness, down, count)
+  sunk = model.sink(rest, masses, corrected.stiffness, down, count, spin: 0.01)
   expect are_near(hung, strand.points, 1e-9) and are_near(sunk, strand.points, 1e-3)
+}
+
+test "a flagged strand needs its limits times one factor, and holds when it's given those" (
+  seed: u8,
+) {
+  check_advice_for_uneven_curl(seed)
+}
+
+test "a curl holds with its weakest joints at their limits, and under 2% to spare" {
+  check_advice_for_uneven_curl(each(65, 150))
 }
 
 test "joints of any sizes give finite points, and stay within their own limits" (
