@@ -1,10 +1,10 @@
 # Notes
 
 ## Open questions
-- **Should a strand be listed when its limits leave it little headroom?** The 10% goes only to joints
-  that have room. If a curl's weak joints are at their limits, it can pass with under 2% to spare,
-  and then fall elsewhere in a simulator whose air differs slightly from README.md's. It's marked
-  `stiffened` like any other, since the limit comes before the headroom.
+- **Should `--decimals` round even where that moves a pin or spoils a strand?** The ticket rounds
+  every strand that isn't flagged, but doesn't lift rules 2 and 5, so they come first. Pinned points
+  are never rounded. A strand that wouldn't hold once it's rounded keeps all of its digits, and
+  nothing says so, since the list mustn't change. Too small an N can therefore make a *larger* file.
 
 ## Rules that must always hold
 1. Every strand keeps its name, its place in the order and its number of points.
@@ -12,14 +12,19 @@
 3. No joint's stiffness is ever lowered, or raised beyond that joint's limit.
 4. A strand that settles away from the sculpted shape is flagged as unstable.
 5. Every other strand settles into its sculpted shape with just the rest points, pins and
-   stiffnesses that are written for it, and no segment changes its length.
+   stiffnesses that are written for it. No segment changes its length, but for what `--decimals`
+   does to its two ends.
 6. A strand is stiffened only if it needs to be, and each one that needs it is listed.
 7. The sculpted file is never overwritten, and the output file is never left half written.
+8. Rounding moves no coordinate by more than half a unit in the Nth decimal place.
+9. `--decimals` changes nothing in the file but `rest_points`, and nothing in the list or the exit
+   code. Without it, nothing is rounded, and no time goes to rounding.
 
 ## Other rules
 - Stiffening multiplies the joints that can bend by the least factor that holds, found to within 2%,
   plus 10% of headroom. Each raised joint is rounded up to three digits, and its limit comes before
   the headroom and the rounding. A stable strand needs no headroom.
+- A strand whose limits leave it little headroom is marked `stiffened` like any other.
 - A `needed_stiffness` is the limits of the joints that can bend, times one factor that's found the
   same way.
 - A strand with nothing left to bend is stable. That includes one whose free points all lie on its
@@ -40,3 +45,7 @@
   to be new, empty or an earlier output. With a groom that's named, it may be any other file.
 - One bad strand refuses the whole file, and nothing is written.
 - The list goes to standard output, even after the JSON of `--out /dev/stdout`.
+- `--decimals` rounds a coordinate's exact binary value. So 0.125 is a tie, but 2.675, which is
+  really a little less, is 2.67 to two places. N is written as an integer, so `4.0` is refused.
+- What isn't rounded is written just as it is without `--decimals`, even a `-0.0`.
+- A strand that rounding would shrink to a single point isn't rounded, whatever the tolerance.
