@@ -231,3 +231,14 @@ pub fn Strand.mass_at_each_point(self) -> List<Mass> {
 
   masses
 }
+
+// A simulator is given only the rest points, so it spreads a whole strand's mass along those.
+// Returns the strand with the masses that it then has, or none if they have no length to measure.
+pub fn Strand.weighed_along(self, rest_points: [Point]) -> Strand? {
+  require rest_points.size == @points.size
+
+  length = length_of(rest_points)
+  if not (length > 0.0 and length.is_finite()) { return none }
+  at_rest = Strand { ..self, points: rest_points }
+  Strand { ..self, mass: none, point_masses: at_rest.mass_at_each_point() }
+}

@@ -179,3 +179,20 @@ pub fn stable_rest_points(
   if not falls_into_place(strand, rod, conditions.tolerance) { return none }
   shape.points
 }
+
+// Runs the same test on other rest points, which are near the strand's exact ones.
+pub fn holds_with(
+  strand: Strand,
+  rest_points: [Point],
+  stiffness: PerJoint,
+  conditions: Conditions,
+) -> Bool {
+  require rest_points.size == strand.points.size
+
+  claim result == holds_its_shape(strand, rest_points, stiffness, conditions)
+
+  shape = rest.rest_shape(strand, stiffness, conditions.gravity) else return false
+  rod = Rod(strand, rest_points, stiffness, conditions.gravity)
+  survives_nudges(strand, rod, shape.sculpted_pose, conditions)
+    and falls_into_place(strand, rod, conditions.tolerance)
+}
