@@ -6,6 +6,7 @@ import json
 import system
 import ./groom { Groom }
 import ./report
+import ./rounding { Decimals }
 import ./solver { CorrectedGroom }
 import ./stability { Degrees, Tolerance }
 
@@ -15,13 +16,15 @@ data Options {
   out: cli.File,                 // where to write the corrected strands
   nudge: Degrees = 5.0,          // how far the stability test turns each tip
   tolerance: Tolerance = 0.001,  // how far a point may settle from its place, in strand lengths
+  decimals: Decimals?,           // round the rest points to N places, from 0 to 15
 }
 
 Options is cli.Cli {
   groom as "GROOM",
   out as "-o --out FILE",
   nudge as "--nudge DEGREES",
-  tolerance as "--tolerance FRACTION"
+  tolerance as "--tolerance FRACTION",
+  decimals as "--decimals N"
 }
 
 // The ways that a run can fail. Each one holds the message for the user.
@@ -103,7 +106,12 @@ fn run(options: Options) -> u8 {
   claim read_groom.calls.size <= 1 and write_groom.calls.size <= 1
   claim before write_groom(path, written) {
     path == options.out.path() and any read_groom(_, _) returned sculpted {
-      identical(written, solver.correct(sculpted, options.nudge, options.tolerance))
+      exact = solver.correct(sculpted, options.nudge, options.tolerance)
+      identical(written, match options.decimals {
+        some(decimals) =>
+          rounding.round(sculpted, exact, decimals, options.nudge, options.tolerance)
+        none => exact
+      })
     }
   }
 
@@ -127,9 +135,14 @@ fn run(options: Options) -> u8 {
 
   sculpted = read_groom(options.groom.path(), options.out.path())
   corrected = solver.correct(sculpted, options.nudge, options.tolerance)
-  write_groom(options.out.path(), corrected)
-  io.write_stdout(report.list(sculpted, corrected)) catch e { fail Failure.write_failed("{e}") }
-  if corrected.strands.any(strand => strand.status is :unstable) { 1 } else { 0 }
+  output = match options.decimals {
+    some(places) => rounding.round(sculpted, corrected, places, options.nudge, options.tolerance)
+    none => corrected
+  }
+
+  write_groom(options.out.path(), output)
+  io.write_stdout(report.list(sculpted, output)) catch e { fail Failure.write_failed("{e}") }
+  if output.strands.any(strand => strand.status is :unstable) { 1 } else { 0 }
 }
 
 // Prints the message on standard error, with any control characters escaped, and returns the code.

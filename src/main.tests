@@ -370,3 +370,118 @@ test "a list that's too long, or is above its limit, exits with 2" with scenario
     expect run_command("groom --out a") == refusal(2, `"strands[0]": ` + reason)
   })
 }
+
+const all_stable = "1 strand: 1 stable, 0 stiffened, 0 unstable\n"
+
+const pinned_fringe = groom_of([
+  `"name": "fringe", "points": [[0, 0, 0], [1, 0, 0], [2, 0, 0], [3, 0, 0]], `
+    + `"point_masses": [0, 0, 0, 1], "stiffness": [9, 4, 2], "pinned_points": 2`,
+])
+
+// Expects a groom of one stable strand to be written like this.
+fn check_rounded(input: Str, decimals: Int, expected: Str) {
+  with_tool(() => {
+    write_file("groom", input)
+    expect run_command("groom --out a --decimals {decimals}")
+      == CommandResult { stdout: all_stable }
+    expect read_file("a") == expected + "\n"
+  })
+}
+
+test "--decimals rounds the rest points" with scenarios {
+  expected = `{"gravity":[0,-1,0],"strands":[{"name":"fringe","status":"stable",`
+    + `"point_masses":[0,0,0,1],"pinned_points":2,"stiffness":[9,4,2],`
+    + `"rest_points":[[0,0,0],[1,0,0],[1.8776,0.4794,0],[2.4179,1.3209,0]]}]}`
+  check_rounded(pinned_fringe, 4, expected)
+}
+
+test "--decimals leaves the mass, the stiffness and the gravity alone" with scenarios {
+  input = `{"gravity": [0, -9.80665, 0], "strands": [{"name": "crop", "points": `
+    + `[[0.01, 0.09, 0], [0.02, 0.1, 0], [0.035, 0.104, 0.002], [0.05, 0.1, 0.005]], `
+    + `"mass": 2.9123456e-07, "stiffness": 8.1234567e-09}]}`
+  expected = `{"gravity":[0,-9.80665,0],"strands":[{"name":"crop","status":"stable",`
+    + `"mass":2.9123456e-7,"stiffness":8.1234567e-9,"rest_points":[[0.01,0.09,0],`
+    + `[0.019521,0.100457,-0.00004],[0.034039,0.105974,0.001904],[0.049397,0.103775,0.004953]]}]}`
+  check_rounded(input, 6, expected)
+}
+
+test "--decimals takes a tie away from zero, and writes no -0.0" with scenarios {
+  input = `{"strands": [{"name": "ties", "mass": 0, "stiffness": 1, `
+    + `"points": [[0, 0, 0], [100, 0.125, -0.00390625], [199.99609375, -0.125, 1.5]]}]}`
+  expected = `{"gravity":[0,-9.81,0],"strands":[{"name":"ties","status":"stable","mass":0,`
+    + `"stiffness":1,"rest_points":[[0,0,0],[100,0.13,0],[200,-0.13,1.5]]}]}`
+  check_rounded(input, 2, expected)
+}
+
+test "--decimals 0 writes whole numbers" with scenarios {
+  rope = `"name": "rope", "points": [[5, -7, 0], [10005, -7, 0]], "point_masses": [0, 1], `
+    + `"stiffness": 100000000`
+  expected = `{"gravity":[0,-1,0],"strands":[{"name":"rope","status":"stable",`
+    + `"point_masses":[0,1],"stiffness":100000000,"rest_points":[[5,-7,0],[8781,4787,0]]}]}`
+  check_rounded(groom_of([rope]), 0, expected)
+}
+
+test "--decimals doesn't move a root or a pin" with scenarios {
+  tail = `"name": "tail", "points": [[0.12345, 0, -0.0], [0.12345, -1.00001, 0], `
+    + `[0.12345, -2.00001, 0]], "mass": 1, "stiffness": 1, "pinned_points": 2`
+  expected = `{"gravity":[0,-1,0],"strands":[{"name":"tail","status":"stable","mass":1,`
+    + `"pinned_points":2,"stiffness":1,`
+    + `"rest_points":[[0.12345,0,-0.0],[0.12345,-1.00001,0],[0.123,-2,0]]}]}`
+  check_rounded(groom_of([tail]), 3, expected)
+}
+
+test "--decimals rounds a stiffened strand, and not a flagged one" with scenarios {
+  strands: List<Text> = [
+    `"name": "quiff", "points": [[0, 0, 0], [0, 1, 0], [0.1, 2, 0]], "point_masses": [0, 1, 1], `
+      + `"stiffness": 1.5, "max_stiffness": 2.1000001`,
+    `"name": "spike", "points": [[0, 0, 0], [0, 1.23456789, 0]], "point_masses": [0, 1], `
+      + `"stiffness": 0.5`,
+  ]
+
+  expected = `{"gravity":[0,-1,0],"strands":[{"name":"quiff","status":"stiffened",`
+    + `"point_masses":[0,1,1],"stiffness":2.1000001,`
+    + `"rest_points":[[0,0,0],[-0.02381,0.99972,0],[0.00445,2.00431,0]]},`
+    + `{"name":"spike","status":"unstable","point_masses":[0,1],"stiffness":0.5,`
+    + `"needed_stiffness":0.84,"rest_points":[[0,0,0],[0,1.23456789,0]]}]}`
+  stdout = """
+    index  strand  status     stiffness  limit      needs
+        0  quiff   stiffened  1.5        2.1000001  2.1000001
+        1  spike   unstable   0.5        0.5        0.84
+    2 strands: 0 stable, 1 stiffened, 1 unstable
+
+    """
+  with_tool(() => {
+    write_file("groom", groom_of(strands))
+    expect run_command("groom --out a --decimals 5") == CommandResult { exit_code: 1, stdout }
+    expect read_file("a") == expected + "\n"
+  })
+}
+
+test "a strand keeps its digits unless the tolerance allows for its rounding" with scenarios {
+  with_tool(() => {
+    passed = CommandResult { stdout: all_stable }
+    expect run_command("- -o exact", input: pinned_fringe) == passed
+    expect run_command("- -o a --decimals 1", input: pinned_fringe) == passed
+    expect read_file("a") == read_file("exact")
+
+    expect run_command("- -o a --decimals 1 --tolerance 0.1", input: pinned_fringe) == passed
+    expect written_strands()[0].rest_points[2..] == [[1.9, 0.5, 0.0], [2.4, 1.3, 0.0]]
+  })
+}
+
+test "--decimals may be 15, and is in the help" with scenarios {
+  with_tool(() => {
+    expect run_command("- --decimals 15 --out a", input: pinned_fringe)
+      == CommandResult { stdout: all_stable }
+    expect run_command("--help").stdout.contains("--decimals N")
+  })
+}
+
+test "any other --decimals exits with 2, and writes nothing" with scenarios {
+  value = each("16", "2.5", "-1", "4.0", "six", "99999999999999999999", "")
+  with_tool(() => {
+    refused = run_command("firm --out a --decimals {value}")
+    expect refused.exit_code == 2 and refused.stdout == "" and refused.stderr.contains("--decimals")
+    expect read_file("a") is none
+  })
+}
