@@ -122,26 +122,31 @@ fn run(options: Options) -> u8 {
     }
   }
 
-  // The list is printed once, and is the list for that file.
+  // The list is printed once. It's the list for that file as it would be without --decimals, which
+  // differs only in its rest points.
   claim if succeeds {
     io.write_stdout.calls.size == 1 and io.write_stdout returned _
   }
 
   claim before io.write_stdout(text) {
     any read_groom(_, _) returned sculpted {
-      any write_groom(_, written) returned _ { text == report.list(sculpted, written) }
+      exact = solver.correct(sculpted, options.nudge, options.tolerance)
+      text == report.list(sculpted, exact) and any write_groom(_, written) returned _ {
+        rounding.differs_only_in_rest_points(exact, written)
+      }
     }
   }
 
   sculpted = read_groom(options.groom.path(), options.out.path())
   corrected = solver.correct(sculpted, options.nudge, options.tolerance)
+  list = report.list(sculpted, corrected)
   output = match options.decimals {
     some(places) => rounding.round(sculpted, corrected, places, options.nudge, options.tolerance)
     none => corrected
   }
 
   write_groom(options.out.path(), output)
-  io.write_stdout(report.list(sculpted, output)) catch e { fail Failure.write_failed("{e}") }
+  io.write_stdout(list) catch e { fail Failure.write_failed("{e}") }
   if output.strands.any(strand => strand.status is :unstable) { 1 } else { 0 }
 }
 
