@@ -1,6 +1,6 @@
 #!/usr/bin/env python3
 """Runs the built program, $PROGRAM, on a whole head of hair and on one very long chain, and then
-on both with pins and with a stiffness for each joint.
+on both with pins and with a stiffness for each joint. The heads are rounded by --decimals too.
 
 It checks the rules on the files themselves, with physics of its own. Arguments can set the number
 of strands and the chain's number of points.
@@ -12,6 +12,7 @@ import random
 import subprocess
 import sys
 import time
+from decimal import ROUND_HALF_UP, Decimal
 
 GRAVITY = [0, -9.81, 0]
 
@@ -81,11 +82,11 @@ def check_balance(strand, corrected):
         assert math.dist(position, points[joint + 1]) < 1e-12, strand["name"]
 
 
-def solve(strands):
+def solve(strands, *options):
     with open("groom.json", "w") as file:
         file.write(json.dumps({"strands": strands}))
     start = time.monotonic()
-    command = [os.environ["PROGRAM"], "groom.json", "-o", "rest.json"]
+    command = [os.environ["PROGRAM"], "groom.json", "-o", "rest.json", *options]
     run = subprocess.run(command, capture_output=True, text=True)
     assert run.stderr == "", run.stderr
     print(f"{time.monotonic() - start:.1f} s for {run.stdout.splitlines()[-1]}")
@@ -111,6 +112,22 @@ def solve(strands):
     return results
 
 
+def check_rounding(strands, results, decimals):
+    """Each strand is rounded exactly, or not at all. Returns how many unflagged ones aren't."""
+    unit, unrounded_count = Decimal(10) ** -decimals, 0
+    for exact, written in zip(results, solve(strands, "--decimals", str(decimals))):
+        pins, points = exact.get("pinned_points", 1), exact["rest_points"]
+        rounded = points[:pins] + [
+            [float(Decimal(x).quantize(unit, ROUND_HALF_UP)) for x in point] for point in points[pins:]
+        ]
+        if exact["status"] == "unstable":
+            assert written == exact, exact["name"]
+        elif written != dict(exact, rest_points=rounded):
+            assert written == exact, exact["name"]
+            unrounded_count += 1
+    return unrounded_count
+
+
 strand_count, chain_points = map(int, sys.argv[1:] or [5000, 20000])
 rng = random.Random(1)
 head = [guide(f"guide_{i}", 32, rng) for i in range(strand_count)]
@@ -120,6 +137,11 @@ for strands in head, [tapered(strand, rng) for strand in head[: strand_count // 
     for strand, result in zip(strands[:500], results):
         if result["status"] != "unstable":
             check_balance(strand, result)
+
+    # In meters, six decimals suit all of these strands, and one suits none.
+    assert check_rounding(strands[:1000], results, 6) == 0
+    holding_count = sum(result["status"] != "unstable" for result in results[:200])
+    assert check_rounding(strands[:200], results, 1) == holding_count
 
 # An upright column of unit weight and length stands at a stiffness of 1 / 7.837.
 column = [[0, i / (chain_points - 1), 0] for i in range(chain_points)]
