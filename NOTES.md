@@ -4,7 +4,7 @@
 - **Should `--decimals` round even where that moves a pin or spoils a strand?** The ticket rounds
   every strand that isn't flagged, but doesn't lift rules 2 and 5, so they come first. Pinned points
   are never rounded. A strand that wouldn't hold once it's rounded keeps all of its digits, and
-  nothing says so, since the list mustn't change. Too small an N can therefore make a *larger* file.
+  nothing says so, since the list mustn't change. So a very small N saves less than a larger one.
 
 ## Rules that must always hold
 1. Every strand keeps its name, its place in the order and its number of points.

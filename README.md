@@ -22,6 +22,7 @@ Where the joints that can bend differ, a column has the least and the greatest, 
 | `-o`, `--out FILE` | Where to write the corrected strands. After `-` or a pipe, it replaces only an earlier output |
 | `--nudge DEGREES` | How far the stability test turns each tip. It's 5 by default |
 | `--tolerance FRACTION` | How far a point may settle from its place, in strand lengths. It's 0.001 by default |
+| `--decimals N` | Rounds the rest points to N places, from 0 to 15, for a [smaller file](#smaller-files) |
 
 It exits with 0 if every strand holds, 1 if some are unstable (the file is still written), 2 for a
 bad argument or input, and 3 if it can't write its output.
@@ -52,12 +53,30 @@ given, the `rest_points` and the `stiffness` to simulate with, its `pinned_point
 1, and a `status`:
 
 - `stable`: it holds at its own stiffness.
-- `stiffened`: it holds at the higher stiffness that it's been given.
+- `stiffened`: it holds at the higher stiffness that it's been given. That's usually 10% more than
+  it needs, but **it may have little to spare** if its limits leave no room for that. A curl whose
+  weak joints are at their limits can pass by under 2%, and fall elsewhere in a simulator whose air
+  differs slightly.
 - `unstable`: it doesn't hold even with every joint at its limit, so its points and its stiffness
   are left as they were sculpted. Its `needed_stiffness` is a `max_stiffness` at which it would hold.
 
 `stiffness` and `needed_stiffness` are single numbers, unless the strand gave a list for its
 stiffness or its limit. Then both are lists, in which a joint that can't bend keeps its own.
+
+## Smaller files
+
+`--decimals N` rounds the coordinates in `rest_points` to N places, in the scene's units: to the
+nearest, and an exact tie away from zero. There are no trailing zeros, and a rounded zero has no
+sign. Segments' lengths change a little. The rest of the file, the list and the exit code don't.
+
+These keep all of their digits:
+- The root and the other pinned points, which have to stay where they were sculpted.
+- An unstable strand, which is written as it was sculpted.
+- A strand that would fail the stability test once it's rounded. The list doesn't mention it.
+
+So too few decimals save nothing. For 10,000 guides of 2 to 30 cm, in meters, a file of 23 MB became
+14 MB with six decimals, 13 MB with five, 16 MB with four and 23 MB with three. Testing the rounded
+strands takes up to about twice the time for a stable groom, and took a fifth more for that one.
 
 ## The physics
 
@@ -98,6 +117,9 @@ are handed over for writing:
   the status that the file has. Its counts are the file's too.
 - Once the file and the list are written, the exit code is 1 if a strand in the file is flagged, and
   otherwise 0. A run that fails exits with 2 or 3.
+- `--decimals` changes nothing in the file but `rest_points`, and nothing in the list. It leaves a
+  strand that isn't flagged unrounded only if the rounded one fails the stability test, or has no
+  length to measure.
 - No file is written but `--out`, and that only after the check that it isn't the sculpted groom.
 
 **Checked on every run:** a strand that settles away from the sculpted shape, or never settles, is
@@ -105,7 +127,8 @@ flagged. Every other strand is let go seven times, with the very rest points, pi
 that it's given: after each of four nudges, and from its rest shape with each kind of drag. Each time
 it comes to rest with every point within the tolerance, in strand lengths. It's proved that no strand
 gets past without that, and that a strand fails the test only if one of those trials does or it has
-no rest shape.
+no rest shape. With `--decimals`, a strand's rounded points are written only if they've passed the
+same seven trials, with a `mass` spread along those points.
 
 **Only tested:**
 - The physics: the rest shape, the poses that a strand is let go from, and where it settles. The
@@ -116,8 +139,10 @@ no rest shape.
   of a real fall, or a simulator with another kind of rod or drag.
 - That each joint bends by its own stiffness, that only the free part bends, and that a strand with
   nothing left to bend is stable.
-- That segments keep their lengths, that stiffening and `needed_stiffness` use one factor, and that
-  it's little more than the strand needs.
+- That segments keep their lengths unless they're rounded, that stiffening and `needed_stiffness`
+  use one factor, and that it's little more than the strand needs.
+- The rounding itself, including that no coordinate moves by more than half a unit in the last
+  place. It's compared with exact arithmetic. How a `mass` is spread is only tested too.
 - Reading the arguments and the groom, with their defaults, including the groom's `pinned_points`,
   and which of 2 and 3 a failure exits with.
 - The list's layout, and its three columns of stiffnesses.
