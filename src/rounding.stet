@@ -1,6 +1,5 @@
 // Fewer decimals in the rest points, for a smaller file. It's done once the strands are solved, so
 // it can't change a status.
-import arrays
 import parallel
 import ./groom { Groom, PerJoint, Point, Strand }
 import ./solver { CorrectedGroom, CorrectedStrand }
@@ -24,7 +23,8 @@ fn round_free_points(strand: Strand, points: [Point], decimals: Decimals) -> Lis
   pinned_count = strand.pinned_count()
   List.filled_by(points.size, i => {
     if i < pinned_count { return points[i] }
-    arrays.map(points[i], coordinate => round_coordinate(coordinate, decimals))
+    [x, y, z] = points[i]
+    [round_coordinate(x, decimals), round_coordinate(y, decimals), round_coordinate(z, decimals)]
   })
 }
 
