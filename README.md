@@ -76,7 +76,7 @@ These keep all of their digits:
 
 So too few decimals save nothing. For 10,000 guides of 2 to 30 cm, in meters, a file of 23 MB became
 14 MB with six decimals, 13 MB with five, 16 MB with four and 23 MB with three. Testing the rounded
-strands takes up to about twice the time for a stable groom, and took a fifth more for that one.
+strands again made those runs up to a fifth longer.
 
 ## The physics
 
