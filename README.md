@@ -99,52 +99,56 @@ Time grows in step with the points, except that rounding slows a single strand o
 
 ## What's proved and what's tested
 
-**Proved,** of every run that finishes, from the groom as it was read to the JSON and the list that
-are handed over for writing:
-- Every strand keeps its name, its place in the order, its number of points and its masses. Its root
-  and every other pinned point are exactly where they were, and its `pinned_points` is written just
-  if it's above 1. The groom keeps its gravity.
-- No joint's stiffness is ever lowered, or raised beyond that joint's limit. Some joint is raised on
-  just the strands that are marked `stiffened`.
-- A stiffness is written as a list just if the strand gave one. The list has a value for each joint,
-  and one that can't bend keeps its own.
-- A strand is stiffened or flagged only if it fails the stability test as it is, and flagged only if
-  it also fails with every joint that can bend at its limit. A flagged strand keeps its sculpted
-  points and its stiffness.
-- A `needed_stiffness` is above the limit at some joint, and below it at none that can bend. The
-  strand passes the test at it.
-- The list has one row for each stiffened or flagged strand, in order, with the index, the name and
-  the status that the file has. Its counts are the file's too.
-- Once the file and the list are written, the exit code is 1 if a strand in the file is flagged, and
-  otherwise 0. A run that fails exits with 2 or 3.
-- `--decimals` changes nothing in the file but `rest_points`, and nothing in the list. It leaves a
-  strand that isn't flagged unrounded only if the rounded one fails the stability test, or has no
-  length to measure.
-- No file is written but `--out`, and that only after the check that it isn't the sculpted groom.
+**Proved,** from the groom as it was read to the JSON and the list that are handed over for writing:
+- Every strand keeps its name, its place in the order, its number of points and its masses. The
+  groom keeps its gravity.
+- The root and every other pinned point are exactly where they were sculpted. `pinned_points` is
+  written when it's above 1, and only then.
+- No joint's stiffness is ever lowered, or raised beyond that joint's limit. A `stiffened` strand has
+  at least one joint raised, and no other strand has any.
+- A stiffness is written as a list when the strand gave a list for its stiffness or its limit, and
+  only then. It has a value for each joint, and a joint that can't bend keeps its own.
+- A strand is stiffened or flagged as `unstable` only if it fails the stability test at its own
+  stiffness. It's flagged only if it also fails with every joint that can bend at its limit.
+- A flagged strand keeps its sculpted points and its stiffness.
+- A strand passes the test at its `needed_stiffness`. That's above the limit at some joint, and isn't
+  below it at any joint that can bend.
+- The list has one row for each stiffened or flagged strand, in order. Its indexes, names, statuses
+  and counts match the file.
+- Once the file and the list are written, the exit code is 1 if a strand is flagged, and otherwise 0.
+  If the groom is refused or the output can't be written, it's 2 or 3.
+- `--decimals` changes nothing in the file but `rest_points`, and nothing in the list.
+- With `--decimals`, a strand that isn't flagged goes unrounded only if rounding would make it fail
+  the stability test, or leave it with no length to measure.
+- No file is written but `--out`, and only after checking that it isn't the sculpted groom.
 
-**Checked on every run:** a strand that settles away from the sculpted shape, or never settles, is
-flagged. Every other strand is let go seven times, with the very rest points, pins and stiffnesses
-that it's given: after each of four nudges, and from its rest shape with each kind of drag. Each time
-it comes to rest with every point within the tolerance, in strand lengths. It's proved that no strand
-gets past without that, and that a strand fails the test only if one of those trials does or it has
-no rest shape. With `--decimals`, a strand's rounded points are written only if they've passed the
-same seven trials, with a `mass` spread along those points.
+**Checked on every run:** a strand that settles away from the sculpted shape in the command's own
+simulation, or never settles there, is flagged. The stability test lets a strand go seven times:
+after each of four nudges, and from its rest shape with each of three drags. It's proved that:
+- A strand that isn't flagged came to rest within the tolerance all seven times, with the rest
+  points, pins and stiffnesses that are written for it. That goes for rounded points too.
+- A strand fails the test only if it fails one of those trials, or has no rest shape.
+
+**That simulation isn't proved, and it can pass a strand that would fall.** A curl that only just
+passes, whether `stable` or `stiffened`, can settle far from its place when it's simulated in finer
+steps, even with the same drag. The known cases hold with 0.5% more stiffness, and
+[REVIEWS.md](REVIEWS.md) has one. Nor can the test show that a strand would survive a larger push,
+the swing of a real fall, or a simulator with another kind of rod or drag.
 
 **Only tested:**
-- The physics: the rest shape, the poses that a strand is let go from, and where it settles. The
-  proofs above take these as given, though each step of settling is proved to be short, and to lower
-  the energy unless it's tiny. The physics is compared with two plain simulations, and with the
-  textbook answers for a cantilever's sag, a column that buckles under its own weight and a beam
-  that rolls over sideways. It can't show that a strand would survive every larger push, the swing
-  of a real fall, or a simulator with another kind of rod or drag.
+- The physics: the rest shape, the poses that a strand is let go from, and where it settles. It's
+  compared with two plain simulations, and with the textbook answers for a cantilever's sag, a column
+  that buckles under its own weight and a beam that rolls over sideways.
 - That each joint bends by its own stiffness, that only the free part bends, and that a strand with
   nothing left to bend is stable.
-- That segments keep their lengths unless they're rounded, that stiffening and `needed_stiffness`
-  use one factor, and that it's little more than the strand needs.
+- How a `mass` is spread along a strand, or along its rounded points.
+- That segments keep their lengths unless they're rounded.
+- That stiffening and `needed_stiffness` use one factor, and that it's little more than the strand
+  needs.
 - The rounding itself, including that no coordinate moves by more than half a unit in the last
-  place. It's compared with exact arithmetic. How a `mass` is spread is only tested too.
-- Reading the arguments and the groom, with their defaults, including the groom's `pinned_points`,
-  and which of 2 and 3 a failure exits with.
+  place. It's compared with exact arithmetic.
+- Reading the arguments and the groom, with their defaults, including the groom's `pinned_points`.
+- Which of 2 and 3 a failure exits with.
 - The list's layout, and its three columns of stiffnesses.
-- That the check recognizes the sculpted groom, that the JSON reaches the disk, and that a crash
-  leaves the old output or the new one.
+- That the check on `--out` recognizes the sculpted groom, that the JSON reaches the disk, and that a
+  crash leaves the old output or the new one.
