@@ -485,3 +485,43 @@ test "any other --decimals exits with 2, and writes nothing" with scenarios {
     expect read_file("a") is none
   })
 }
+
+// Expects a groom of one strand, in the default gravity, to exit with this code. Returns its list.
+fn list_for(strand: Str, exit_code: u8 = 0) -> Text {
+  write_file("groom", `{"strands": [{` + strand + "}]}")
+  result = run_command("groom --out a")
+  expect result.exit_code == exit_code and result.stderr == ""
+  result.stdout
+}
+
+const coil = `"name": "coil", "mass": 1.31e-6, "stiffness": 8e-9, "points": [[0.0276, 0, 0], `
+  + `[-0.0003, -0.0091, 0.0276], [-0.0275, -0.0182, -0.0005], [0.0008, -0.0274, -0.0275], `
+  + `[0.0275, -0.0365, 0.001], [-0.0013, -0.0456, 0.0275]]`
+
+test "a coil that falls in air below 3.65e-8 gets more than that, or is flagged" with scenarios {
+  with_tool(() => {
+    expect list_for(coil + `, "max_stiffness": [3.9e-8, 3.9e-8, 8e-9, 8e-9, 8e-9]`) == """
+      index  strand  status     stiffness  limit         needs
+          0  coil    stiffened  8e-9       8e-9..3.9e-8  8e-9..3.9e-8
+      1 strand: 0 stable, 1 stiffened, 0 unstable
+
+      """
+    lower = coil + `, "max_stiffness": [3.5e-8, 3.5e-8, 8e-9, 8e-9, 8e-9]`
+    expect list_for(lower, exit_code: 1).contains("coil    unstable")
+  })
+}
+
+test "a ringlet that only just falls is stiffened, or is flagged" with scenarios {
+  ringlet = `"name": "ringlet", "mass": 1.7e-6, "stiffness": 1.68e-8, "points": [[0.0326, 0, 0], `
+    + `[0.002, -0.0246, -0.0326], [-0.0324, -0.0492, -0.0039], [-0.0058, -0.0739, 0.0321], `
+    + `[0.0317, -0.0985, 0.0077], [0.0096, -0.1231, -0.0312]]`
+  with_tool(() => {
+    expect list_for(ringlet + `, "max_stiffness": 1.75e-8`) == """
+      index  strand   status     stiffness  limit    needs
+          0  ringlet  stiffened  1.68e-8    1.75e-8  1.75e-8
+      1 strand: 0 stable, 1 stiffened, 0 unstable
+
+      """
+    expect list_for(ringlet, exit_code: 1).contains("ringlet  unstable")
+  })
+}
