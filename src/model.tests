@@ -124,6 +124,7 @@ fn turns_in_air(
   stiffness: PerJoint,
   drag_per_length: F64,
   drag_per_segment: F64,
+  friction: F64,
   pinned: Int,
 ) -> List<Vec3<F64>> {
   points = vectors_of(loaded)
@@ -144,7 +145,7 @@ fn turns_in_air(
   turns = solution_of(List.filled_by(size, row => {
     spring = stiffness_of(row / 3, stiffness) / shares[row / 3]
     var equation = List.filled(size, 0.0)
-    equation[row] = spring
+    equation[row] = spring * (1.0 + friction)
     for column in 0..size {
       if row % 3 == column % 3 and min(row, column) / 3 + 1 >= pinned {
         equation[column] += drag_per_segment * F64(lacks.size - max(row, column) / 3)
@@ -164,6 +165,9 @@ fn turns_in_air(
 
 // Returns where a strand with this rest shape hangs, if it sinks there through thick air.
 // - `spin` is the share of the air's drag that also resists the free segments' turning.
+// - `air` is the share of it that resists the points' moving.
+// - `friction` resists each joint's bending, in proportion to its spring.
+// - `longest_turn` shortens the rounds, so that no joint turns further than that in one.
 pub fn sink(
   rest_points: [Point],
   masses: [F64],
@@ -171,24 +175,40 @@ pub fn sink(
   gravity: Point,
   pinned: Int = 1,
   spin: F64 = 0.0,
+  air: F64 = 1.0,
+  friction: F64 = 0.0,
+  longest_turn: F64 = F64.infinity(),
 ) -> List<Point> {
-  // In free fall, the strand would move a hundredth of its length in each round.
+  // In free fall, the strand would move a hundredth of its length in a full round.
   length = groom.length_of(rest_points)
   drag_per_length = masses.sum() * vectors_of([gravity])[0].length() / (0.01 * length * length)
   free_length = groom.length_of(rest_points[pinned - 1..])
   drag_per_segment = spin * drag_per_length * free_length.powi(3) / F64(rest_points.size - pinned)
 
   var points = copy rest_points, bends = List.filled(rest_points.size - 1, Vec3<F64>.zero())
+  var shortening = 1.0
   for _ in 0..200_000 {
     asked = bends_asked(rest_points, points, masses, stiffness, gravity, pinned)
     lacks = List.filled_by(bends.size, joint => asked[joint] - bends[joint])
     if lacks.all(lack => lack.length() < 1e-5) { return points }
 
+    turns = turns_in_air(
+      points,
+      lacks,
+      stiffness,
+      shortening * air * drag_per_length,
+      shortening * drag_per_segment,
+      shortening * friction,
+      pinned,
+    )
+
+    excess = (turns.map(turn => turn.length()).max() else 0.0) / longest_turn
+    shortening = max(shortening * excess * 1.1, 1.0)
+    if excess > 1.0 { continue }
+
     // A turn carries all the joints beyond it around too.
     var carried = Quat<F64>.identity()
-    for joint, turn in turns_in_air(
-      points, lacks, stiffness, drag_per_length, drag_per_segment, pinned,
-    ) {
+    for joint, turn in turns {
       before = carried
       carried = Quat.from_rotation_vector(turn).times(carried)
       bend = carried.times(Quat.from_rotation_vector(bends[joint])).times(before.inverse())

@@ -58,6 +58,18 @@ pub fn ringlet(seed: u8, stiffness: Stiffness) -> Strand {
   Strand { name: "ringlet {seed}", points, mass: 1.0, stiffness: :uniform(stiffness) }
 }
 
+// A hanging coil of a few points, with about a quarter of a turn from each to the next.
+pub fn coil(seed: u8, stiffness: Stiffness) -> Strand {
+  var rng = random.new(seed)
+  (turn, drop) = (1.3 + 0.4 * rng.float(), 0.3 + 0.6 * rng.float())
+  points: List<Point> = List.filled_by(6, i => {
+    angle = turn * F64(i)
+    groom.point_of(vec3(angle.cos(), -drop * F64(i), angle.sin()) / 7.5)
+  })
+
+  Strand { name: "coil {seed}", points, mass: 1.0, stiffness: :uniform(stiffness) }
+}
+
 pub fn pinned(count: Int, take strand: Strand) -> Strand {
   Strand { ..strand, pinned_points: F64(count) }
 }

@@ -278,3 +278,34 @@ test "the stiffness of a joint that can't bend changes nothing" (seed: u8) {
   expect stable_rest_points(strand, :listed(stiffnesses), usual)
     == stable_rest_points(strand, :uniform(0.02), usual)
 }
+
+// Says whether the plain model, in fine rounds, lets the strand fall into place with every drag.
+fn model_holds(strand: Strand) -> Bool {
+  shape = rest.rest_shape(strand, strand.stiffness, down) else return false
+  drags = [(0.01, 1.0, 0.0), (0.1, 0.0, 0.0), (0.0, 0.0, 20.0)]
+  drags.all(((spin, air, friction)) => {
+    masses = strand.mass_at_each_point()
+    sunk = model.sink(shape.points, masses, strand.stiffness, down, 1, spin, air, friction, 0.001)
+    are_near(sunk, strand.points, 0.01)
+  })
+}
+
+// A coil whose first joints have this stiffness. Any others stay soft.
+fn coil_with(seed: u8, stiffness: Stiffness) -> Strand {
+  firm_count = 2 + Int(seed) % 4
+  joints: List<Stiffness> = List.filled_by(5, i => if i < firm_count { stiffness } else { 0.015 })
+  Strand { ..samples.coil(seed, 1.0), stiffness: :listed(joints) }
+}
+
+test "the line between passing and failing is where the plain model starts to fall" (seed: u8) {
+  var soft = 0.001, firm = 1.0
+  expect holds(coil_with(seed, firm))
+  while firm > soft * 1.0001 {
+    middle = (soft * firm).sqrt()
+    if holds(coil_with(seed, middle)) { firm = middle } else { soft = middle }
+  }
+
+  // The model's own rounds can move the line by up to 0.1%.
+  expect model_holds(coil_with(seed, firm * 1.001))
+  expect not model_holds(coil_with(seed, soft * 0.99))
+}
