@@ -2,6 +2,11 @@
 //
 // The rod moves downhill in energy, in short steps, against a heavy drag. Plain Newton steps would
 // just as happily stop at an unstable balance, such as a hair standing on end.
+//
+// Every step strays a little from the true path, and near a ridge that can decide which valley the
+// rod reaches. So the straying is tracked, and a fall that it casts doubt on is followed again in
+// finer steps.
+import vectors { Vec3 }
 import ./air
 import ./groom { Vector }
 import ./pose { Pose }
@@ -19,6 +24,13 @@ const longest_step = 0.25  // A longer one could jump into another valley.
 const trusted_step = 1e-5  // Rounding can hide the energy that so short a step releases.
 const settled_step = 1e-8
 
+// The most that a rough step may stray, in radians. Steps that are n times finer stray n^2 less.
+const largest_step_error = 0.01
+
+// A fall is doubtful once its straying would change a step on a ridge by this share. What's tracked
+// is the straying of plain steps, which is several times that of the steps that are taken.
+const doubtful_share = 0.6
+
 // A buckled upright strand can swing around the vertical freely, and needs some drag to stop.
 const least_drag = 1e-6
 const drag_ratio = 4.0
@@ -27,7 +39,19 @@ const drag_ratio = 4.0
 // share of its drag too. With much less, a long and limp strand runs out of steps.
 const spin_drag = 0.01
 
-const most_steps = 1000
+const most_steps = 1000  // in a rough fall
+
+pub data Fall {
+  end: Pose?,         // the stable balance that the rod reaches, if it reaches one
+  is_doubtful: Bool,  // whether it came so near a ridge that it might have gone the other way
+}
+
+data Step {
+  next: Pose,
+  drag: F64,
+  angle: F64,           // the most that it turns any segment
+  error: List<Vector>,  // how far two plain steps of half its length end from one plain step
+}
 
 fn largest_angle(turns: [Vector]) -> F64 {
   claim every bound: F64 {
@@ -99,44 +123,139 @@ fn step_downhill(rest: Rod, current: Pose, turns: [Vector]) -> Pose? {
   }
 }
 
-// Raises `drag` until it allows a step. Returns none if the forces are too large to compute with.
+// Takes one plain step, and then two of half the length. The gap between their ends is about the
+// error that's left in the two, so adding it makes a much better step than either.
+fn step_against(drag: F64, damping: Damping, rest: Rod, current: Pose, equations: [Row]) -> Step? {
+  whole = try turns_against(drag, damping, rest, current, equations)
+  if largest_angle(whole) > longest_step { return none }
+
+  first = try turns_against(2.0 * drag, damping, rest, current, equations)
+  middle = pose.turned(current, first)
+  second =
+    try turns_against(2.0 * drag, damping, rest, middle, pose.balance_equations(rest, middle))
+
+  // Two turns in a row differ from their sum by half their cross product.
+  error = List.filled_by(
+    whole.size,
+    i => first[i] + second[i] + second[i].cross(first[i]) / 2.0 - whole[i],
+  )
+  turns = List.filled_by(whole.size, i => whole[i] + error[i] * 2.0)
+  Step { next: try step_downhill(rest, current, turns), drag, angle: largest_angle(turns), error }
+}
+
+// Raises `drag` until it allows a step, and then sets it to suit the next one. Returns none if the
+// forces are too large to compute with.
 fn step_with_drag(
   rest: Rod,
   current: Pose,
   equations: [Row],
   damping: Damping,
+  largest_error: F64,
   edit drag: F64,
-) -> Pose? {
+) -> Step? {
+  claim if result is some(step) {
+    every turn in step.error { turn.length() <= largest_error }
+  }
+
   while drag.is_finite() {
-    if turns_against(drag, damping, rest, current, equations) is some(turns)
-        and step_downhill(rest, current, turns) is some(next) {
-      return next
+    step = step_against(drag, damping, rest, current, equations) else {
+      drag *= drag_ratio
+      continue
     }
 
-    drag *= drag_ratio
+    // This aims a fifth short of what's allowed, since a step that's too long is wasted.
+    error = largest_angle(step.error)
+    excess = 1.2 * max((error / largest_error).sqrt(), step.angle / longest_step)
+    drag = max(drag * max(excess, 1.0 / drag_ratio), least_drag)
+    if error <= largest_error { return step }
   }
 
   none
 }
 
-// Returns the stable balance that the rod reaches from `start`, or none if it doesn't reach one.
-pub fn settle(rest: Rod, take start: Pose, damping: Damping) -> Pose? {
-  var current = start, drag = 1.0
-  for _ in 0..most_steps {
-    equations = pose.balance_equations(rest, current)
-
-    // Near the bottom of a valley, a step with next to no drag goes straight there.
-    if turns_against(least_drag, :segments, rest, current, equations) is some(turns) {
-      if largest_angle(turns) <= settled_step { return pose.turned(current, turns) }
-      if step_downhill(rest, current, turns) is some(next) {
-        current = next
-        continue
-      }
-    }
-
-    drag = max(drag / drag_ratio, least_drag)
-    current = try step_with_drag(rest, current, equations, damping, edit drag)
+// Whether the energy curves upward in every direction, in all poses within this angle. Turning a
+// segment changes gravity's part of the curvature by at most the angle times its greatest torque.
+fn is_in_valley(rest: Rod, equations: [Row], angle: F64) -> Bool {
+  var rows = copy equations
+  for i, segment in rest.segments {
+    rows[i].own -= identity_times(angle * segment.span.length() * segment.load.length())
   }
 
-  none
+  tridiagonal.solve(rows, least_drag / F64(rows.size)) is not none
+}
+
+pub fn is_on_ridge(rest: Rod, current: Pose) -> Bool {
+  not is_in_valley(rest, pose.balance_equations(rest, current), 0.0)
+}
+
+// Near the bottom of a valley, steps with next to no drag go straight there. They leave the true
+// path, so this returns none if a ridge is as near as the bottom, or if they don't close in fast.
+fn nearby_bottom(rest: Rod, start: Pose, equations: [Row]) -> Pose? {
+  var turns = try turns_against(least_drag, :segments, rest, start, equations)
+  var angle = largest_angle(turns)
+  if angle > longest_step { return none }
+  if angle > settled_step and not is_in_valley(rest, equations, angle) { return none }
+
+  var current = pose.turned(start, turns)
+  while angle > settled_step {
+    turns =
+      try turns_against(least_drag, :segments, rest, current, pose.balance_equations(rest, current))
+    previous_angle = replace(edit angle, largest_angle(turns))
+    if angle > previous_angle / 2.0 { return none }
+    current = pose.turned(current, turns)
+  }
+
+  current
+}
+
+// Carries `strayed`, the turns from the rod's pose to its true one, through a step. Returns the
+// angle by which they'd have changed that step.
+fn carry_straying(
+  rest: Rod,
+  current: Pose,
+  equations: [Row],
+  damping: Damping,
+  step: Step,
+  edit strayed: [Vector],
+) -> F64 {
+  restoring = tridiagonal.with_solution(equations, strayed)
+  undone = turns_against(step.drag, damping, rest, current, restoring) else return F64.infinity()
+  for i, edit turn in strayed { turn += step.error[i] - undone[i] }
+  largest_angle(undone)
+}
+
+// Follows the rod from `start`, in steps that are `fineness` times shorter than rough ones.
+fn follow(rest: Rod, start: Pose, damping: Damping, fineness: u8) -> Fall {
+  largest_error = largest_step_error / F64(fineness).powi(2)
+  var current = copy start, drag = 1.0, is_doubtful = false
+  var strayed = List.filled(start.size, Vec3<F64>.zero())
+  for _ in 0..most_steps * Int(fineness) {
+    equations = pose.balance_equations(rest, current)
+    if nearby_bottom(rest, current, equations) is some(end) { return Fall { end, is_doubtful } }
+    step = step_with_drag(rest, current, equations, damping, largest_error, edit drag) else break
+
+    if not is_doubtful {
+      change = carry_straying(rest, current, equations, damping, step, edit strayed)
+      is_doubtful = change > doubtful_share * step.angle and not is_in_valley(rest, equations, 0.0)
+    }
+
+    current = step.next
+  }
+
+  Fall { end: none, is_doubtful }
+}
+
+pub fn settle_roughly(rest: Rod, start: Pose, damping: Damping) -> Fall {
+  follow(rest, start, damping, 1)
+}
+
+// Follows the rod from `start`, as finely as its path needs. A fall that needs the finest steps
+// counts as doubtful, since a slightly different start could change its end too.
+pub fn settle(rest: Rod, start: Pose, damping: Damping) -> Fall {
+  for fineness in [u8(1), 4] {
+    fall = follow(rest, start, damping, fineness)
+    if not fall.is_doubtful { return fall }
+  }
+
+  Fall { ..follow(rest, start, damping, 16), is_doubtful: true }
 }

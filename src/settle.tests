@@ -8,7 +8,7 @@ import ./samples { are_near, curly, down, sideways, straight, up }
 fn let_go(strand: Strand, tilt: F64 = 0.0, damping: Damping = :segments) -> List<Point>? {
   rest = Rod(strand, strand.points, strand.stiffness, down)
   start = List.filled(rest.segments.size, Quat.from_rotation_vector(vec3(0.0, 0.0, tilt)))
-  pose.points_of(rest, try settle(rest, start, damping), strand.pins())
+  pose.points_of(rest, try settle(rest, start, damping).end, strand.pins())
 }
 
 fn tip_of(strand: Strand, tilt: F64 = 0.0) -> Point {

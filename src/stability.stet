@@ -6,7 +6,7 @@ import ./groom { PerJoint, Point, Strand, Vector }
 import ./pose { Pose }
 import ./rest { RestShape }
 import ./rod { Rod }
-import ./settle { Damping }
+import ./settle { Damping, Fall }
 
 pub type Degrees = F64 where 0.0 < it < 180.0, "must be more than 0 and less than 180"
 pub type Tolerance = F64 where it > 0.0, "must be more than 0"
@@ -26,6 +26,14 @@ const nudge_axes: [Vector; 4] = [
   vec3(-1.0, -1.0, 1.0),
 ]
 
+// A strand that falls into place by a close call has to hold when it's this much heavier too, and
+// lighter, which is the same as softer and stiffer. That covers the steps' error, and the tilt that
+// it's released with.
+const margin = 1.003
+
+// How one trial ends, or the worst of several.
+type Outcome = in_place | close_call | away
+
 // Every point is within the tolerance of its sculpted place, measured in strand lengths.
 pub spec fn is_in_place(strand: Strand, points: [Point], tolerance: F64) -> Bool {
   points.size == strand.points.size and every i, sculpted in strand.points {
@@ -41,7 +49,7 @@ spec fn comes_back(
   damping: Damping,
   tolerance: F64,
 ) -> Bool {
-  settle.settle(rod, start, damping) is some(settled)
+  settle.settle(rod, start, damping).end is some(settled)
     and is_in_place(strand, pose.points_of(rod, settled, strand.pins()), tolerance)
 }
 
@@ -61,8 +69,8 @@ spec fn comes_back_from_nudge(
   )
 }
 
-// What passing the test means. The rod with these rest points and this stiffness comes back from a
-// nudge in each of four directions, and from its rest shape with each of three kinds of damping.
+// What passing the test means. The rod with these rest points and this stiffness doesn't topple. It
+// comes back from a nudge in each of four directions, and from its rest shape with each damping.
 // - `rest_shape`, `Rod`, `nudged`, `settle` and `points_of` are the physics, which is only tested.
 pub spec fn holds_its_shape(
   strand: Strand,
@@ -75,7 +83,8 @@ pub spec fn holds_its_shape(
   shape = rest.rest_shape(strand, stiffness, conditions.gravity) else return false
   if rest_points.size != strand.points.size { return false }
   rod = Rod(strand, rest_points, stiffness, conditions.gravity)
-  comes_back_from_nudge(strand, rod, shape.sculpted_pose, vec3(1.0, 1.0, 1.0), conditions)
+  not topples(strand, rod, shape.sculpted_pose, conditions)
+    and comes_back_from_nudge(strand, rod, shape.sculpted_pose, vec3(1.0, 1.0, 1.0), conditions)
     and comes_back_from_nudge(strand, rod, shape.sculpted_pose, vec3(1.0, -1.0, -1.0), conditions)
     and comes_back_from_nudge(strand, rod, shape.sculpted_pose, vec3(-1.0, 1.0, -1.0), conditions)
     and comes_back_from_nudge(strand, rod, shape.sculpted_pose, vec3(-1.0, -1.0, 1.0), conditions)
@@ -84,12 +93,25 @@ pub spec fn holds_its_shape(
     and comes_back(strand, rod, released(rod), :air, conditions.tolerance)
 }
 
-// At this stiffness the strand has no rest shape, or has one that doesn't hold.
-pub spec fn is_too_soft(strand: Strand, stiffness: PerJoint, conditions: Conditions) -> Bool {
+// The strand has no rest shape, or has one that doesn't hold.
+spec fn falls(strand: Strand, stiffness: PerJoint, conditions: Conditions) -> Bool {
   opaque
 
   shape = rest.rest_shape(strand, stiffness, conditions.gravity) else return true
   not holds_its_shape(strand, shape.points, stiffness, conditions)
+}
+
+// The strand falls at this stiffness, or with 0.3% more or less weight.
+pub spec fn is_too_soft(strand: Strand, stiffness: PerJoint, conditions: Conditions) -> Bool {
+  opaque
+
+  falls(strand, stiffness, conditions)
+    or falls(strand, stiffness, conditions.with_gravity_times(1.003))
+    or falls(strand, stiffness, conditions.with_gravity_times(1.0 / 1.003))
+}
+
+fn Conditions.with_gravity_times(self, factor: F64) -> Conditions {
+  Conditions { ..self, gravity: groom.point_of(groom.vector_of(@gravity) * factor) }
 }
 
 // Bends a pose about the axis, evenly from the last pinned point to the tip.
@@ -135,30 +157,84 @@ fn drift(strand: Strand, points: [Point]) -> F64 {
   farthest
 }
 
-fn settles_in_place(
+fn ends_in_place(strand: Strand, rod: Rod, fall: Fall, tolerance: Tolerance) -> Bool {
+  claim result
+    == (fall.end is some(end)
+      and is_in_place(strand, pose.points_of(rod, end, strand.pins()), tolerance))
+
+  settled = fall.end else return false
+  drift(strand, pose.points_of(rod, settled, strand.pins())) <= tolerance
+}
+
+// Whether the sculpted shape is an unstable balance, which the strand leaves by over the tolerance.
+// Most soft strands fail this way, and it would be slow to find out just where each one lands.
+fn topples(strand: Strand, rod: Rod, sculpted: Pose, conditions: Conditions) -> Bool {
+  if not settle.is_on_ridge(rod, sculpted) { return false }
+  start = nudged(rod, sculpted, nudge_axes[0], conditions.nudge)
+  fall = settle.settle_roughly(rod, start, :segments)
+  not ends_in_place(strand, rod, fall, conditions.tolerance)
+}
+
+fn let_go(
   strand: Strand,
   rod: Rod,
   start: Pose,
   damping: Damping,
   tolerance: Tolerance,
-) -> Bool {
-  claim result == comes_back(strand, rod, start, damping, tolerance)
+) -> Outcome {
+  claim (result is not :away) == comes_back(strand, rod, start, damping, tolerance)
 
-  settled = settle.settle(rod, start, damping) else return false
-  drift(strand, pose.points_of(rod, settled, strand.pins())) <= tolerance
+  fall = settle.settle(rod, start, damping)
+  if not ends_in_place(strand, rod, fall, tolerance) { return :away }
+  if fall.is_doubtful { :close_call } else { :in_place }
 }
 
 fn survives_nudges(strand: Strand, rod: Rod, sculpted: Pose, conditions: Conditions) -> Bool {
   nudge_axes.all(axis => {
     start = nudged(rod, sculpted, axis, conditions.nudge)
-    settles_in_place(strand, rod, start, :segments, conditions.tolerance)
+    let_go(strand, rod, start, :segments, conditions.tolerance) is not :away
   })
 }
 
 // A strand can survive every nudge, and yet fall another way when gravity is first switched on.
 // Which way depends on how the simulator damps it.
-fn falls_into_place(strand: Strand, rod: Rod, tolerance: Tolerance) -> Bool {
-  Damping.all.all(damping => settles_in_place(strand, rod, released(rod), damping, tolerance))
+fn after_release(strand: Strand, rod: Rod, tolerance: Tolerance) -> Outcome {
+  var worst = Outcome.in_place
+  for damping in Damping.all {
+    match let_go(strand, rod, released(rod), damping, tolerance) {
+      :in_place => {}
+      :close_call => worst = :close_call
+      :away => return :away
+    }
+  }
+
+  worst
+}
+
+fn run_trials(
+  strand: Strand,
+  rest_points: [Point],
+  stiffness: PerJoint,
+  conditions: Conditions,
+) -> Outcome {
+  require rest_points.size == strand.points.size
+
+  claim (result is not :away) == holds_its_shape(strand, rest_points, stiffness, conditions)
+
+  shape = rest.rest_shape(strand, stiffness, conditions.gravity) else return :away
+
+  // The rod is built from the rest points as they'll be written, so that their rounding is tested.
+  rod = Rod(strand, rest_points, stiffness, conditions.gravity)
+  if topples(strand, rod, shape.sculpted_pose, conditions) { return :away }
+  if not survives_nudges(strand, rod, shape.sculpted_pose, conditions) { return :away }
+  after_release(strand, rod, conditions.tolerance)
+}
+
+fn holds_under(strand: Strand, stiffness: PerJoint, conditions: Conditions) -> Bool {
+  claim result == not falls(strand, stiffness, conditions)
+
+  shape = rest.rest_shape(strand, stiffness, conditions.gravity) else return false
+  holds_with(strand, shape.points, stiffness, conditions)
 }
 
 // Returns the strand's rest points at this stiffness, if it has any and they pass the test.
@@ -172,15 +248,17 @@ pub fn stable_rest_points(
   claim if result is none { is_too_soft(strand, stiffness, conditions) }
 
   shape = try rest.rest_shape(strand, stiffness, conditions.gravity)
+  passes = match run_trials(strand, shape.points, stiffness, conditions) {
+    :in_place => true
+    :close_call => holds_under(strand, stiffness, conditions.with_gravity_times(margin))
+      and holds_under(strand, stiffness, conditions.with_gravity_times(1.0 / margin))
+    :away => false
+  }
 
-  // The rod is built from the rest points as they'll be written, so that their rounding is tested.
-  rod = Rod(strand, shape.points, stiffness, conditions.gravity)
-  if not survives_nudges(strand, rod, shape.sculpted_pose, conditions) { return none }
-  if not falls_into_place(strand, rod, conditions.tolerance) { return none }
-  shape.points
+  if passes { shape.points } else { none }
 }
 
-// Runs the same test on other rest points, which are near the strand's exact ones.
+// Runs the same trials on other rest points, which are near the strand's exact ones.
 pub fn holds_with(
   strand: Strand,
   rest_points: [Point],
@@ -191,8 +269,5 @@ pub fn holds_with(
 
   claim result == holds_its_shape(strand, rest_points, stiffness, conditions)
 
-  shape = rest.rest_shape(strand, stiffness, conditions.gravity) else return false
-  rod = Rod(strand, rest_points, stiffness, conditions.gravity)
-  survives_nudges(strand, rod, shape.sculpted_pose, conditions)
-    and falls_into_place(strand, rod, conditions.tolerance)
+  run_trials(strand, rest_points, stiffness, conditions) is not :away
 }

@@ -110,10 +110,11 @@ test "a leaning segment topples if its spring is weaker than gravity's pull away
 
 test "a strand within 0.1% of toppling still hangs in the sculpted shape" {
   strand = curly(9474, 0.3)
-  points = stable_rest_points(strand, strand.stiffness, usual) else panic("it's unstable")
-  hung = model.hang(points, strand.mass_at_each_point(), strand.stiffness, down)
+  shape = rest.rest_shape(strand, strand.stiffness, down) else panic("it has no rest shape")
+  expect holds_with(strand, shape.points, strand.stiffness, usual)
+  hung = model.hang(shape.points, strand.mass_at_each_point(), strand.stiffness, down)
   expect are_near(hung, strand.points, 1e-9)
-  expect not holds(curly(9474, 0.2997))
+  expect not holds_under(strand, :uniform(0.2997), usual)
 }
 
 const arch = Strand {
@@ -145,7 +146,7 @@ test "a strand that survives nudges, but falls elsewhere from its rest shape, do
 fn falls_in_turn(strand: Strand) -> List<Bool> {
   shape = rest.rest_shape(strand, strand.stiffness, down) else panic("it has no rest shape")
   rod = Rod(strand, shape.points, strand.stiffness, down)
-  Damping.all.map(damping => settles_in_place(strand, rod, released(rod), damping, usual.tolerance))
+  Damping.all.map(damping => let_go(strand, rod, released(rod), damping, usual.tolerance) != :away)
 }
 
 test "a curl doesn't hold if it falls elsewhere only with drag in its joints" {
@@ -308,4 +309,11 @@ test "the line between passing and failing is where the plain model starts to fa
   // The model's own rounds can move the line by up to 0.1%.
   expect model_holds(coil_with(seed, firm * 1.001))
   expect not model_holds(coil_with(seed, soft * 0.99))
+}
+
+test "a close call passes only with 0.3% to spare" {
+  strand = coil_with(16, 0.1377)
+  expect not holds_under(strand, strand.stiffness, usual.with_gravity_times(1.0001))
+  expect holds_under(strand, strand.stiffness, usual) and not holds(strand)
+  expect holds(strand, usual.with_gravity_times(0.997))
 }
