@@ -525,3 +525,23 @@ test "a ringlet that only just falls is stiffened, or is flagged" with scenarios
     expect list_for(ringlet, exit_code: 1).contains("ringlet  unstable")
   })
 }
+
+test "a spiral gets the least factor that holds, even if it fails at its limit" with scenarios {
+  spiral = `"name": "spiral", "mass": 1.81e-6, "points": [[0.0242, 0, 0], `
+    + `[0.0048, -0.0256, 0.0237], [-0.0223, -0.0511, 0.0095], [-0.0137, -0.0767, -0.0199], `
+    + `[0.0168, -0.1023, -0.0174], [0.0204, -0.1278, 0.0129], [-0.0086, -0.1534, 0.0226], `
+    + `[-0.0239, -0.1789, -0.0039]], "stiffness": [8e-9, 8e-9, 8e-9, 8e-9, 8e-9, 8e-9, 1.1e-8], `
+    + `"max_stiffness": [SCALP, 8e-9, 8e-9, 8e-9, 8e-9, 8e-9, 1.1e-8]`
+  with_tool(() => {
+    expect list_for(spiral.replace("SCALP", "1.6e-8")).contains("spiral  stiffened")
+    expect written_strands()[0].stiffness.at(0).is_near(9.7e-9, 0.15e-9)
+
+    expect list_for(spiral.replace("SCALP", "4e-8")) == """
+      index  strand  status     stiffness     limit       needs
+          0  spiral  stiffened  8e-9..1.1e-8  8e-9..4e-8  8e-9..1.1e-8
+      1 strand: 0 stable, 1 stiffened, 0 unstable
+
+      """
+    expect written_strands()[0].stiffness.at(0).is_near(9.7e-9, 0.15e-9)
+  })
+}
