@@ -1,3 +1,4 @@
+import random
 import ./groom { Mass }
 import ./samples { straight, up, usual }
 
@@ -57,3 +58,51 @@ expect round_up(0.27501) == 0.276
 expect round_up(1.23e-9) == 1.23e-9
 expect round_up(99_901.0) == 100_000.0
 expect round_up(F64.infinity()) == F64.infinity()
+
+// Many of these hold with a little more stiffness at the scalp, and fall again with a lot more.
+fn spiral(seed: u8) -> Strand {
+  var rng = random.new(seed)
+  (turn, drop) = (1.33 + 0.08 * rng.float(), 1.0 + 0.1 * rng.float())
+  points: List<Point> = List.filled_by(8, i => {
+    angle = turn * F64(i)
+    [angle.cos() / 11.5, -drop * F64(i) / 11.5, angle.sin() / 11.5]
+  })
+
+  own = 0.0055 + 0.0005 * rng.float()
+  limits: List<Stiffness> = [own * (1.5 + 8.0 * rng.float())] + List.filled(6, own)
+  Strand {
+    name: "spiral",
+    points,
+    mass: 1.0,
+    stiffness: :uniform(own),
+    max_stiffness: :listed(limits),
+  }
+}
+
+fn holds_times(factor: F64, strand: Strand) -> Bool {
+  limit = strand.stiffness_limit()
+  stiffness =
+    strand.stiffness_with(joint => min(strand.stiffness.at(joint) * factor, limit.at(joint)))
+  stable_rest_points(strand, stiffness, usual) is not none
+}
+
+test "no range of factors that hold is passed over, if its top is 1.25 times its bottom" (
+  seed: u8,
+) {
+  strand = spiral(seed)
+  if holds_times(1.0, strand) { return }
+  hold = stiffen(strand, strand.own_stiffness(), strand.stiffness_limit(), usual)
+
+  // These factors are about 2% apart, and go past every limit.
+  factors = List.filled_by(120, i => F64(1.25).pow(F64(i) / 10.0))
+  var run = 0
+  for i, factor in factors {
+    run = if holds_times(factor, strand) { run + 1 } else { 0 }
+    if run <= 10 { continue }
+
+    // This allows for the search's precision, the headroom and the rounding.
+    most = strand.stiffness.at(0) * factors[i - 10] * 1.02 * 1.1 * 1.01
+    expect hold is some(found) and found.stiffness.at(0) <= most
+    return
+  }
+}
