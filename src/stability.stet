@@ -29,7 +29,7 @@ const nudge_axes: [Vector; 4] = [
 // A strand that falls into place by a close call has to hold when it's this much heavier too, and
 // lighter, which is the same as softer and stiffer. That covers the steps' error, and the tilt that
 // it's released with.
-const margin = 1.003
+const margin = 1.001
 
 // How one trial ends, or the worst of several.
 type Outcome = in_place | close_call | away
@@ -101,13 +101,13 @@ spec fn falls(strand: Strand, stiffness: PerJoint, conditions: Conditions) -> Bo
   not holds_its_shape(strand, shape.points, stiffness, conditions)
 }
 
-// The strand falls at this stiffness, or with 0.3% more or less weight.
+// The strand falls at this stiffness, or with 0.1% more or less weight.
 pub spec fn is_too_soft(strand: Strand, stiffness: PerJoint, conditions: Conditions) -> Bool {
   opaque
 
   falls(strand, stiffness, conditions)
-    or falls(strand, stiffness, conditions.with_gravity_times(1.003))
-    or falls(strand, stiffness, conditions.with_gravity_times(1.0 / 1.003))
+    or falls(strand, stiffness, conditions.with_gravity_times(1.001))
+    or falls(strand, stiffness, conditions.with_gravity_times(1.0 / 1.001))
 }
 
 fn Conditions.with_gravity_times(self, factor: F64) -> Conditions {

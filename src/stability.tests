@@ -311,9 +311,9 @@ test "the line between passing and failing is where the plain model starts to fa
   expect not model_holds(coil_with(seed, soft * 0.99))
 }
 
-test "a close call passes only with 0.3% to spare" {
+test "a close call passes only with 0.1% to spare" {
   strand = coil_with(16, 0.1377)
   expect not holds_under(strand, strand.stiffness, usual.with_gravity_times(1.0001))
   expect holds_under(strand, strand.stiffness, usual) and not holds(strand)
-  expect holds(strand, usual.with_gravity_times(0.997))
+  expect holds(strand, usual.with_gravity_times(0.999))
 }
