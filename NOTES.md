@@ -14,7 +14,8 @@
 5. Every other strand settles into its sculpted shape with just the rest points, pins and
    stiffnesses that are written for it. No segment changes its length, but for what `--decimals`
    does to its two ends.
-6. A strand is stiffened only if it needs to be, and each one that needs it is listed.
+6. A strand is stiffened only if it needs to be, and each one that needs it is listed. It's flagged
+   only if no stiffening within its limits holds it, but for the two margins in README.md.
 7. The sculpted file is never overwritten, and the output file is never left half written.
 8. Rounding moves no coordinate by more than half a unit in the Nth decimal place.
 9. `--decimals` changes nothing in the file but `rest_points`, and nothing in the list or the exit
@@ -24,7 +25,8 @@
 - Stiffening multiplies the joints that can bend by the least factor that holds, found to within 2%,
   plus 10% of headroom. Each raised joint is rounded up to three digits, and its limit comes before
   the headroom and the rounding. A stable strand needs no headroom.
-- A strand whose limits leave it little headroom is marked `stiffened` like any other.
+- A strand whose limits leave it little headroom is marked `stiffened` like any other. So is one that
+  would fall again with the headroom. That gets a factor that holds, with no headroom or rounding.
 - A `needed_stiffness` is the limits of the joints that can bend, times one factor that's found the
   same way.
 - A strand with nothing left to bend is stable. That includes one whose free points all lie on its

@@ -10,7 +10,7 @@ import ./stiffening { stiffen }
 pub type Status =
   | stable     // It holds at its own stiffness.
   | stiffened  // It holds at a higher one, within the artist's limit.
-  | unstable   // It doesn't hold even at that limit, and is left as it was sculpted.
+  | unstable   // No stiffening within that limit holds it, so it's left as it was sculpted.
 
 // Its points have another name than a sculpted strand's, so that an output file is refused as an
 // input, and isn't corrected twice.

@@ -1,6 +1,12 @@
 // The search for the factor by which a soft strand has to be stiffened to hold its shape.
+//
+// A factor could overflow, so the search goes by its level: what it makes of the softest joint.
 import ./groom { PerJoint, Point, Stiffness, Strand }
 import ./stability { Conditions, stable_rest_points }
+
+// Factors that are this far apart can't step over a range whose top is 1.25 times its bottom, even
+// if the stability test takes 1% off each of its ends.
+const rung_ratio = 1.22
 
 // The search ends when a factor that holds is within this ratio of one that doesn't.
 const precision = 1.02
@@ -9,6 +15,9 @@ const precision = 1.02
 const headroom = 1.1
 
 pub data Hold { stiffness: PerJoint, rest_points: List<Point> }
+
+// The first level that was found to hold, and the one that was tried before it.
+data Rung { below: F64, level: F64, hold: Hold }
 
 fn hold_at(strand: Strand, stiffness: PerJoint, conditions: Conditions) -> Hold? {
   claim identical(result?.rest_points, stable_rest_points(strand, stiffness, conditions))
@@ -63,8 +72,40 @@ fn raised(
   strand.stiffness_with(joint => wanted(start.at(joint)).clamp(start.at(joint), ceiling.at(joint)))
 }
 
+// Tries every rung from the bottom up, since a curl can hold and then fall again when it's stiffer.
+fn lowest_rung_that_holds(
+  strand: Strand,
+  too_soft: PerJoint,
+  ceiling: PerJoint,
+  softest: F64,
+  top: F64,
+  conditions: Conditions,
+) -> Rung? {
+  proved require is_at_most(strand, too_soft, ceiling)
+
+  claim if result is none { stable_rest_points(strand, ceiling, conditions) is none }
+  claim if result is some(rung) {
+    is_between(strand, too_soft, rung.hold.stiffness, ceiling)
+      and identical(
+        stable_rest_points(strand, rung.hold.stiffness, conditions),
+        rung.hold.rest_points,
+      )
+  }
+
+  var below = softest
+  loop {
+    level = max(below * rung_ratio, below.nextafter(top))  // The tiniest floats would round back.
+    if level >= top { break }
+    trial = raised(strand, too_soft, ceiling, stiffness => level * (stiffness / softest))
+    if hold_at(strand, trial, conditions) is some(hold) { return Rung { below, level, hold } }
+    below = level
+  }
+
+  Rung { below, level: top, hold: try hold_at(strand, ceiling, conditions) }
+}
+
 // Multiplies the joints that can bend by the least factor that holds, each up to its own ceiling,
-// and adds what headroom that allows. Returns none if the strand doesn't hold even at the ceiling.
+// and adds what headroom that allows. Returns none if no rung holds, and nor does the ceiling.
 pub fn stiffen(
   strand: Strand,
   too_soft: PerJoint,
@@ -73,22 +114,25 @@ pub fn stiffen(
 ) -> Hold? {
   proved require is_at_most(strand, too_soft, ceiling)
 
-  claim (result is none) == (stable_rest_points(strand, ceiling, conditions) is none)
+  claim if result is none { stable_rest_points(strand, ceiling, conditions) is none }
   claim if result is some(hold) {
     is_between(strand, too_soft, hold.stiffness, ceiling)
       and identical(stable_rest_points(strand, hold.stiffness, conditions), hold.rest_points)
   }
 
-  var best = try hold_at(strand, ceiling, conditions)
+  softest = strand.free_joints(too_soft).min() else return hold_at(strand, ceiling, conditions)
 
-  // A factor could overflow, so the search is for what it makes of the softest joint. At `firm`,
-  // every joint has reached its ceiling to begin with.
-  softest = strand.free_joints(too_soft).min() else return best
+  // At `firm`, every joint has reached its ceiling to begin with.
   var soft = softest, firm = softest
   for joint in strand.first_free_joint()..strand.joint_count() {
     firm = max(firm, ceiling.at(joint) / (too_soft.at(joint) / softest))
   }
 
+  rung = try lowest_rung_that_holds(strand, too_soft, ceiling, softest, firm, conditions)
+  var best = rung.hold
+
+  // This halves the whole range, so that the answer doesn't depend on where the rungs fall. Only
+  // the levels between the last two rungs need a trial.
   while firm > soft * precision {
     invariant is_between(strand, too_soft, best.stiffness, ceiling)
 
@@ -98,7 +142,9 @@ pub fn stiffen(
     middle = soft.sqrt() * firm.sqrt()
     if not (soft < middle < firm) { break }  // The tiniest floats are over 2% apart.
     trial = raised(strand, too_soft, ceiling, stiffness => middle * (stiffness / softest))
-    if hold_at(strand, trial, conditions) is some(hold) {
+    if middle >= rung.level {
+      firm = middle
+    } else if middle > rung.below and hold_at(strand, trial, conditions) is some(hold) {
       best = hold
       firm = middle
     } else {
@@ -106,7 +152,12 @@ pub fn stiffen(
     }
   }
 
-  padded = raised(strand, best.stiffness, ceiling, stiffness => round_up(stiffness * headroom))
+  padded = raised(
+    strand,
+    too_soft,
+    ceiling,
+    stiffness => round_up(firm * (stiffness / softest) * headroom),
+  )
   if padded != best.stiffness and hold_at(strand, padded, conditions) is some(hold) { return hold }
   best
 }
