@@ -545,3 +545,14 @@ test "a spiral gets the least factor that holds, even if it fails at its limit" 
     expect written_strands()[0].stiffness.at(0).is_near(9.7e-9, 0.15e-9)
   })
 }
+
+test "a wisp with a limp and weightless tip is stable" with scenarios {
+  (tip, limit) = each(("1e-21", ""), ("1e-30", `"max_stiffness": 4e-8, `))
+  input = `{"strands": [{"name": "wisp", "point_masses": [1.6e-7, 4.9e-7, 0], `
+    + "\"stiffness\": [8e-9, {tip}], {limit}"
+    + `"points": [[0, 0, 0], [0.04, 0.03, 0], [0.08, 0.03, 0]]}]}`
+  expected = `{"gravity":[0,-9.81,0],"strands":[{"name":"wisp","status":"stable",`
+    + "\"point_masses\":[1.6e-7,4.9e-7,0],\"stiffness\":[8e-9,{tip}],"
+    + `"rest_points":[[0,0,0],[0.016033,0.04736,0],[0.049027,0.069974,0]]}]}`
+  check_rounded(input, 6, expected)
+}
