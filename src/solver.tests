@@ -250,3 +250,55 @@ test "joints of any sizes give finite points, and stay within their own limits" 
   if high.all(limit => limit >= 1.0) { expect corrected.status != :unstable }
   expect (corrected.status == :unstable) == (corrected.needed_stiffness is not none)
 }
+
+test "joints with no weight beyond them change nothing for the rest of the strand" (
+  seed: u8,
+  loaded: u8,
+  tips: [Magnitude; 7],
+) {
+  count = Int(loaded) % 7
+  masses: List<Mass> = List.filled_by(8, i => if i <= count { 0.125 } else { 0.0 })
+  even = pinned(1 + Int(seed) % 2, Strand {
+    ..ringlet(seed, 0.005),
+    mass: none,
+    point_masses: masses,
+    max_stiffness: :uniform(0.015),
+  })
+
+  own: List<Stiffness> =
+    List.filled_by(7, i => if i < count { 0.005 } else { F64.from_decimal(1, tips[i]) })
+  limits: List<Stiffness> = own.map(stiffness => max(stiffness, 0.015))
+  tipped = Strand { ..even, stiffness: :listed(own), max_stiffness: :listed(limits) }
+
+  (expected, corrected) = (correct_strand(even, usual), correct_strand(tipped, usual))
+  expect corrected.status == expected.status and corrected.rest_points == expected.rest_points
+  for joint in even.first_free_joint()..count {
+    expect corrected.stiffness.at(joint) == expected.stiffness.at(joint)
+    expect corrected.needed_stiffness?.at(joint) == expected.needed_stiffness?.at(joint)
+  }
+}
+
+test "with no gravity, a strand is stable whatever its joints" (seed: u8, joints: [Magnitude; 7]) {
+  own: List<Stiffness> = joints[..].map(joint => F64.from_decimal(1, joint))
+  strand = Strand { ..ringlet(seed, 1.0), stiffness: :listed(own) }
+  expect correct_strand(strand, Conditions { ..usual, gravity: [0.0, 0.0, 0.0] }).status == :stable
+}
+
+test "a limp tip is stable if its weight is as slight, or has no lever" (seed: u8) {
+  firm = ringlet(seed, 1.0)
+  limp = F64.from_decimal(1, -Int(seed) % 60)
+  own = PerJoint.listed(List.filled_by(7, i => if i < 6 { 0.08 } else { limp }))
+  masses: List<Mass> = List.filled_by(8, i => if i < 7 { 0.125 } else { limp })
+  strand = each(
+    Strand { ..firm, stiffness: own, mass: none, point_masses: masses },
+    Strand {
+      ..firm,
+      stiffness: own,
+      mass: none,
+      point_masses: List.filled(8, 0.125),
+      points: firm.points[..7] + [firm.points[6]],
+    },
+  )
+
+  expect correct_strand(strand, usual).status == :stable
+}
