@@ -1,10 +1,9 @@
 # Notes
 
 ## Open questions
-- **Should `--decimals` round even where that moves a pin or spoils a strand?** The ticket rounds
-  every strand that isn't flagged, but doesn't lift rules 2 and 5, so they come first. Pinned points
-  are never rounded. A strand that wouldn't hold once it's rounded keeps all of its digits, and
-  nothing says so, since the list mustn't change. So a very small N saves less than a larger one.
+- **May a weightless tip count where it changes how a curl falls?** The ticket says that it never
+  decides a status, so it's simulated with the last loaded joint's stiffness. But in air, a limp tip
+  trails differently from a firm one, which could tip a curl that has next to nothing to spare.
 
 ## Rules that must always hold
 1. Every strand keeps its name, its place in the order and its number of points.
@@ -20,6 +19,7 @@
 8. Rounding moves no coordinate by more than half a unit in the Nth decimal place.
 9. `--decimals` changes nothing in the file but `rest_points`, and nothing in the list or the exit
    code. Without it, nothing is rounded, and no time goes to rounding.
+10. A joint with no weight beyond it never decides a status, however soft it is.
 
 ## Other rules
 - Stiffening multiplies the joints that can bend by the least factor that holds, found to within 2%,
@@ -29,6 +29,7 @@
   would fall again with the headroom. That gets a factor that holds, with no headroom or rounding.
 - A `needed_stiffness` is the limits of the joints that can bend, times one factor that's found the
   same way.
+- A joint with no weight beyond it is stiffened along with the others, by the same factor.
 - A strand with nothing left to bend is stable. That includes one whose free points all lie on its
   last pinned point, unless its weight overflows.
 - A strand also fails the stability test if gravity would bend one of its joints by half a turn, or

@@ -111,6 +111,13 @@ pub fn Strand.free_joints(self, stiffness: PerJoint) -> List<Stiffness> {
   List.filled_by(@joint_count() - first, i => stiffness.at(first + i))
 }
 
+// Returns the stiffness of each joint that can bend, up to the last that has any weight beyond it.
+pub fn Strand.loaded_joints(self, stiffness: PerJoint, gravity: Point) -> List<Stiffness> {
+  if gravity == [0.0, 0.0, 0.0] { return [] }
+  last_weight = @mass_at_each_point().find_last_where(mass => mass > 0.0) else return []
+  @free_joints(stiffness).first_items(max(last_weight - @first_free_joint(), 0))
+}
+
 pub fn Strand.pins(self) -> [Point] { @points[..@pinned_count()] }
 
 // There are as many points as the strand has, and the root and each other pinned one are exactly

@@ -46,6 +46,11 @@ pub fn energy(rest: Rod, pose: Pose) -> F64 {
   total
 }
 
+// Rounding can hide a change in energy of about this much, as when only a very light tip moves.
+pub fn energy_noise(rest: Rod) -> F64 {
+  1e-12 * rest.segments.sum(segment => segment.greatest_torque())
+}
+
 fn outer_product(a: Vector, b: Vector) -> Matrix { Mat3 { x: a * b.x, y: a * b.y, z: a * b.z } }
 
 // The second derivative of half a bend's squared angle. It's 1 around the bend's own axis, and

@@ -3,7 +3,7 @@
 // pinned part, or to the scalp.
 //
 // A rod is measured in units that make the whole strand's length 1, and the stiffness of its
-// softest joint too, so that the solvers' thresholds mean the same in every scene.
+// softest loaded joint too, so that the solvers' thresholds mean the same in every scene.
 import ./groom { PerJoint, Point, Strand, Vector }
 
 // A joint between repeated points would be infinitely stiff. It's given this length instead, which
@@ -15,6 +15,9 @@ pub data Segment {
   spring: F64,   // torque per radian, at the joint on its root side
   load: Vector,  // the weight of all the points beyond that joint, which acts at its far end
 }
+
+// The torque of its load when the segment is level.
+pub fn Segment.greatest_torque(self) -> F64 { @span.length() * @load.length() }
 
 pub data Rod {
   length: F64,      // of the whole strand, in the scene's units
@@ -36,8 +39,12 @@ pub fn Rod.new(strand: Strand, points: [Point], stiffness: PerJoint, gravity: Po
 
   first = strand.first_free_joint()
   length = groom.length_of(points)
-  softest = strand.free_joints(stiffness).min()
-    else return Rod { length, free_share: 0.0, segments: [] }
+
+  // A joint with no weight beyond it ends up unbent, however soft it is. So that it can't decide a
+  // status, it's given the stiffness of the last loaded joint. If there's none, any will do.
+  loaded = strand.loaded_joints(stiffness, gravity)
+  stand_in = loaded.last() else 1.0
+  softest = loaded.min() else stand_in
 
   spans = groom.segments_of(points).map(segment => segment / length)
   masses = strand.mass_at_each_point()
@@ -50,7 +57,7 @@ pub fn Rod.new(strand: Strand, points: [Point], stiffness: PerJoint, gravity: Po
     previous_length = if i == 0 { 0.0 } else { spans[i - 1].length() }
     joint_length = (previous_length + span.length()) / 2.0
     load = groom.vector_of(gravity) * (carried * length * length / softest)
-    spring = spring_of(stiffness.at(i) / softest, joint_length, load)
+    spring = spring_of((loaded.get(i - first) else stand_in) / softest, joint_length, load)
     segments.push(Segment { span, spring, load })
   }
 

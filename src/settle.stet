@@ -104,19 +104,20 @@ fn turns_against(
 
 // Returns the pose after these turns, if they make a short step downhill.
 fn step_downhill(rest: Rod, current: Pose, turns: [Vector]) -> Pose? {
-  // A step turns no segment far, and it lowers the energy unless it's too tiny to tell.
+  // A step turns no segment far, and it lowers the energy as far as rounding lets anyone tell.
   claim if result is some(next) {
     identical(next, pose.turned(current, turns)) and every turn in turns { turn.length() <= 0.25 }
   }
 
   claim if result is some(next) and any turn in turns { turn.length() > 1e-5 } {
-    pose.energy(rest, next) < pose.energy(rest, current)
+    pose.energy(rest, next) < pose.energy(rest, current) + pose.energy_noise(rest)
   }
 
   angle = largest_angle(turns)
   if not (angle <= longest_step) { return none }
   next = pose.turned(current, turns)
-  if angle <= trusted_step or pose.energy(rest, next) < pose.energy(rest, current) {
+  if angle <= trusted_step
+      or pose.energy(rest, next) < pose.energy(rest, current) + pose.energy_noise(rest) {
     next
   } else {
     none
@@ -178,7 +179,7 @@ fn step_with_drag(
 fn is_in_valley(rest: Rod, equations: [Row], angle: F64) -> Bool {
   var rows = copy equations
   for i, segment in rest.segments {
-    rows[i].own -= identity_times(angle * segment.span.length() * segment.load.length())
+    rows[i].own -= identity_times(angle * segment.greatest_torque())
   }
 
   tridiagonal.solve(rows, least_drag / F64(rows.size)) is not none

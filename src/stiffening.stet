@@ -1,6 +1,7 @@
 // The search for the factor by which a soft strand has to be stiffened to hold its shape.
 //
-// A factor could overflow, so the search goes by its level: what it makes of the softest joint.
+// A factor could overflow, so the search goes by its level: what it makes of the softest joint
+// that has any weight beyond it.
 import ./groom { PerJoint, Point, Stiffness, Strand }
 import ./stability { Conditions, stable_rest_points }
 
@@ -120,12 +121,13 @@ pub fn stiffen(
       and identical(stable_rest_points(strand, hold.stiffness, conditions), hold.rest_points)
   }
 
-  softest = strand.free_joints(too_soft).min() else return hold_at(strand, ceiling, conditions)
+  loaded = strand.loaded_joints(too_soft, conditions.gravity)
+  softest = loaded.min() else return hold_at(strand, ceiling, conditions)
 
-  // At `firm`, every joint has reached its ceiling to begin with.
+  // At `firm`, every loaded joint has reached its ceiling to begin with.
   var soft = softest, firm = softest
-  for joint in strand.first_free_joint()..strand.joint_count() {
-    firm = max(firm, ceiling.at(joint) / (too_soft.at(joint) / softest))
+  for i, stiffness in loaded {
+    firm = max(firm, ceiling.at(strand.first_free_joint() + i) / (stiffness / softest))
   }
 
   rung = try lowest_rung_that_holds(strand, too_soft, ceiling, softest, firm, conditions)

@@ -19,8 +19,8 @@ test "the ceiling comes before the headroom" { expect stiffness_under(0.26) == 0
 test "a ceiling that's too low gives nothing" { expect stiffness_under(each(0.01, 0.249)) is none }
 
 test "the search ends among the smallest floats" {
-  weightless = Strand { ..spike, mass: 0.0 }
-  expect stiffen(weightless, :uniform(5e-324), :uniform(1.0), usual) is some(hold)
+  lightest = Strand { ..spike, mass: 1e-322 }
+  expect stiffen(lightest, :uniform(5e-324), :uniform(1.0), usual) is some(hold)
     and hold.stiffness.at(0) < 1e-320
 }
 
