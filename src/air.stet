@@ -2,7 +2,7 @@
 // it, so these aren't tridiagonal, but they're still solved in time proportional to the points.
 import vectors { Vec3 }
 import ./groom { Vector }
-import ./tridiagonal { Matrix, Row, cross_product_matrix, identity_times, is_positive_definite }
+import ./tridiagonal { Matrix, Row, cross_product_matrix, identity_times, inverse_if_positive }
 
 // How the rest of the rod resists a segment that turns by x while its far end moves by u. It takes
 //   a torque of  turning x + coupling u - torque,
@@ -21,10 +21,11 @@ type Response { alone: Vector, per_turn: Matrix, per_move: Matrix }
 
 // Solves the system with `shift` added along its diagonal, and with `drag` for each unit of length
 // on the points at the ends of `spans`. Returns none unless that system is positive definite.
-pub fn solve(rows: [Row], shift: F64, spans: [Vector], drag: F64) -> List<Vector>? {
+pub simd fn solve(rows: [Row], shift: F64, spans: [Vector], drag: F64) -> List<Vector>? {
   require spans.size == rows.size
 
   var responses = List<Response>(), tail = Tail {}
+  responses.reserve(rows.size)
   for i, row in reverse rows {
     next_length = if i + 1 < spans.size { spans[i + 1].length() } else { 0.0 }
     moving = tail.moving + identity_times(drag * (spans[i].length() + next_length) / 2.0)
@@ -37,9 +38,8 @@ pub fn solve(rows: [Row], shift: F64, spans: [Vector], drag: F64) -> List<Vector
       + tail.turning
       + coupling.times(lever.transpose())
       + lever.times(tail.coupling.transpose())
-    if not is_positive_definite(pivot) { return none }
 
-    inverse = try pivot.inverse()
+    inverse = try inverse_if_positive(pivot)
     joint = if i > 0 { rows[i - 1].next } else { identity_times(0.0) }
     response = Response {
       alone: inverse.apply(row.right_side + tail.torque + lever.apply(tail.force)),

@@ -29,17 +29,19 @@ pub fn points_of(rest: Rod, pose: Pose, pins: [Point]) -> List<Point> {
   points
 }
 
-// How far the joint on the root side of a segment is bent, as an axis times an angle.
-fn bend_at(pose: Pose, index: Size) -> Vector {
-  rotation = if index == 0 { pose[0] } else { pose[index].times(pose[index - 1].inverse()) }
-  rotation.to_rotation_vector()
+// How far the joint on the root side of each segment is bent, as an axis times an angle.
+fn bends_of(pose: Pose) -> List<Vector> {
+  var rotations = copy pose
+  for i in 1..pose.size { rotations[i] = pose[i].times(pose[i - 1].inverse()) }
+  rotations.map(rotation => rotation.to_rotation_vector())
 }
 
 // What's stored in the springs, plus what gravity could still release.
 pub fn energy(rest: Rod, pose: Pose) -> F64 {
+  bends = bends_of(pose)
   var total = 0.0
   for i, segment in rest.segments {
-    total += segment.spring * bend_at(pose, i).length_squared() / 2.0
+    total += segment.spring * bends[i].length_squared() / 2.0
     total -= segment.load.dot(pose[i].rotate(segment.span))
   }
 
@@ -65,14 +67,16 @@ fn bend_curvature(bend: Vector) -> Matrix {
 // Returns Newton's equations for the turns that would bring the pose into balance. Their matrix is
 // the energy's second derivative, and their right side is the torque left over on each segment.
 pub fn balance_equations(rest: Rod, pose: Pose) -> List<Row> {
+  bends = bends_of(pose)
   var rows = List<Row>()
+  rows.reserve(bends.size)
   for i, segment in rest.segments {
     span = pose[i].rotate(segment.span)
     load = segment.load
     gravity_curvature =
       identity_times(span.dot(load)) - (outer_product(span, load) + outer_product(load, span)) / 2.0
 
-    bend = bend_at(pose, i)
+    bend = bends[i]
     spring_torque = bend * segment.spring
     spring_curvature = bend_curvature(bend) * segment.spring
     rows.push(Row {
