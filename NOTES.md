@@ -34,8 +34,8 @@
   last pinned point, unless its weight overflows.
 - A strand also fails the stability test if gravity would bend one of its joints by half a turn, or
   if it hasn't come to rest after 1,000 steps, or after n times as many that are n times finer.
-- A strand whose sculpted shape is an unstable balance is first nudged once in rough steps, and fails
-  if that leaves it out of place.
+- A strand whose sculpted shape is an unstable balance fails as soon as a nudge lets it slide below
+  that shape's energy, and ten times the tolerance away.
 - If no stiffness at all would hold a strand, as when its weight overflows, it has no
   `needed_stiffness`, and the list says `unknown`.
 - Strands may share a name. The list's index, which counts from 0, tells them apart.

@@ -40,6 +40,7 @@ const drag_ratio = 4.0
 const spin_drag = 0.01
 
 const most_steps = 1000  // in a rough fall
+const most_sliding_steps = 50
 
 pub data Fall {
   end: Pose?,         // the stable balance that the rod reaches, if it reaches one
@@ -185,10 +186,6 @@ fn is_in_valley(rest: Rod, equations: [Row], angle: F64) -> Bool {
   tridiagonal.solve(rows, least_drag / F64(rows.size)) is not none
 }
 
-pub fn is_on_ridge(rest: Rod, current: Pose) -> Bool {
-  not is_in_valley(rest, pose.balance_equations(rest, current), 0.0)
-}
-
 // Near the bottom of a valley, steps with next to no drag go straight there. They leave the true
 // path, so this returns none if a ridge is as near as the bottom, or if they don't close in fast.
 fn nearby_bottom(rest: Rod, start: Pose, equations: [Row]) -> Pose? {
@@ -246,10 +243,6 @@ fn follow(rest: Rod, start: Pose, damping: Damping, fineness: u8) -> Fall {
   Fall { end: none, is_doubtful }
 }
 
-pub fn settle_roughly(rest: Rod, start: Pose, damping: Damping) -> Fall {
-  follow(rest, start, damping, 1)
-}
-
 // Follows the rod from `start`, as finely as its path needs. A fall that needs the finest steps
 // counts as doubtful, since a slightly different start could change its end too.
 pub fn settle(rest: Rod, start: Pose, damping: Damping) -> Fall {
@@ -259,4 +252,22 @@ pub fn settle(rest: Rod, start: Pose, damping: Damping) -> Fall {
   }
 
   Fall { ..follow(rest, start, damping, 16), is_doubtful: true }
+}
+
+// Whether `balance` is on a ridge, and from `start` the rod soon gets below it, to a pose that
+// `is_far`. It can't climb back from there.
+pub fn slides_off(rest: Rod, balance: Pose, start: Pose, is_far: fn(Pose) -> Bool) -> Bool {
+  if is_in_valley(rest, pose.balance_equations(rest, balance), 0.0) { return false }
+
+  height = pose.energy(rest, balance) - pose.energy_noise(rest)
+  var current = copy start, drag = 1.0
+  for _ in 0..most_sliding_steps {
+    equations = pose.balance_equations(rest, current)
+    step =
+      step_with_drag(rest, current, equations, :segments, largest_step_error, edit drag) else break
+    current = step.next
+    if pose.energy(rest, current) < height and is_far(current) { return true }
+  }
+
+  false
 }

@@ -157,22 +157,13 @@ fn drift(strand: Strand, points: [Point]) -> F64 {
   farthest
 }
 
-fn ends_in_place(strand: Strand, rod: Rod, fall: Fall, tolerance: Tolerance) -> Bool {
-  claim result
-    == (fall.end is some(end)
-      and is_in_place(strand, pose.points_of(rod, end, strand.pins()), tolerance))
-
-  settled = fall.end else return false
-  drift(strand, pose.points_of(rod, settled, strand.pins())) <= tolerance
-}
-
-// Whether the sculpted shape is an unstable balance, which the strand leaves by over the tolerance.
-// Most soft strands fail this way, and it would be slow to find out just where each one lands.
+// Whether the sculpted shape is an unstable balance, which the strand leaves for good, by ten times
+// the tolerance. Most soft strands fail this way, and it would be slow to follow each to its end.
 fn topples(strand: Strand, rod: Rod, sculpted: Pose, conditions: Conditions) -> Bool {
-  if not settle.is_on_ridge(rod, sculpted) { return false }
   start = nudged(rod, sculpted, nudge_axes[0], conditions.nudge)
-  fall = settle.settle_roughly(rod, start, :segments)
-  not ends_in_place(strand, rod, fall, conditions.tolerance)
+  settle.slides_off(rod, sculpted, start, current => {
+    drift(strand, pose.points_of(rod, current, strand.pins())) > 10.0 * conditions.tolerance
+  })
 }
 
 fn let_go(
@@ -185,7 +176,8 @@ fn let_go(
   claim (result is not :away) == comes_back(strand, rod, start, damping, tolerance)
 
   fall = settle.settle(rod, start, damping)
-  if not ends_in_place(strand, rod, fall, tolerance) { return :away }
+  settled = fall.end else return :away
+  if not (drift(strand, pose.points_of(rod, settled, strand.pins())) <= tolerance) { return :away }
   if fall.is_doubtful { :close_call } else { :in_place }
 }
 
