@@ -7,6 +7,7 @@
 // rod reaches. So the straying is tracked, and a fall that it casts doubt on is followed again in
 // finer steps.
 import vectors { Vec3 }
+import extra/space { Quat }
 import ./air
 import ./groom { Vector }
 import ./pose { Pose }
@@ -30,6 +31,7 @@ const largest_step_error = 0.01
 // A fall is doubtful once its straying would change a step on a ridge by this share. What's tracked
 // is the straying of plain steps, which is several times that of the steps that are taken.
 const doubtful_share = 0.6
+const probing_turn = 1e-4
 
 // A buckled upright strand can swing around the vertical freely, and needs some drag to stop.
 const least_drag = 1e-6
@@ -51,7 +53,8 @@ data Step {
   next: Pose,
   drag: F64,
   angle: F64,           // the most that it turns any segment
-  error: List<Vector>,  // how far two plain steps of half its length end from one plain step
+  plain: List<Vector>,  // the turns of one plain step, which takes the equations to be linear
+  error: List<Vector>,  // how far two plain steps of half its length end from that one
 }
 
 fn largest_angle(turns: [Vector]) -> F64 {
@@ -128,8 +131,8 @@ fn step_downhill(rest: Rod, current: Pose, turns: [Vector]) -> Pose? {
 // Takes one plain step, and then two of half the length. The gap between their ends is about the
 // error that's left in the two, so adding it makes a much better step than either.
 fn step_against(drag: F64, damping: Damping, rest: Rod, current: Pose, equations: [Row]) -> Step? {
-  whole = try turns_against(drag, damping, rest, current, equations)
-  if largest_angle(whole) > longest_step { return none }
+  plain = try turns_against(drag, damping, rest, current, equations)
+  if largest_angle(plain) > longest_step { return none }
 
   first = try turns_against(2.0 * drag, damping, rest, current, equations)
   middle = pose.turned(current, first)
@@ -138,11 +141,17 @@ fn step_against(drag: F64, damping: Damping, rest: Rod, current: Pose, equations
 
   // Two turns in a row differ from their sum by half their cross product.
   error = List.filled_by(
-    whole.size,
-    i => first[i] + second[i] + second[i].cross(first[i]) / 2.0 - whole[i],
+    plain.size,
+    i => first[i] + second[i] + second[i].cross(first[i]) / 2.0 - plain[i],
   )
-  turns = List.filled_by(whole.size, i => whole[i] + error[i] * 2.0)
-  Step { next: try step_downhill(rest, current, turns), drag, angle: largest_angle(turns), error }
+  turns = List.filled_by(plain.size, i => plain[i] + error[i] * 2.0)
+  Step {
+    next: try step_downhill(rest, current, turns),
+    drag,
+    angle: largest_angle(turns),
+    plain,
+    error,
+  }
 }
 
 // Raises `drag` until it allows a step, and then sets it to suit the next one. Returns none if the
@@ -211,15 +220,22 @@ fn nearby_bottom(rest: Rod, start: Pose, equations: [Row]) -> Pose? {
 fn carry_straying(
   rest: Rod,
   current: Pose,
-  equations: [Row],
   damping: Damping,
   step: Step,
   edit strayed: [Vector],
 ) -> F64 {
-  restoring = tridiagonal.with_solution(equations, strayed)
-  undone = turns_against(step.drag, damping, rest, current, restoring) else return F64.infinity()
-  for i, edit turn in strayed { turn += step.error[i] - undone[i] }
-  largest_angle(undone)
+  // Take the same plain step from a little way toward the true pose, and scale up the difference.
+  scale = max(largest_angle(strayed) / probing_turn, 1.0)
+  probe = pose.turned(current, strayed.map(turn => turn / scale))
+  probed = turns_against(step.drag, damping, rest, probe, pose.balance_equations(rest, probe))
+    else return F64.infinity()
+
+  changes = List.filled_by(probed.size, i => (probed[i] - step.plain[i]) * scale)
+  for i, edit turn in strayed {
+    turn = Quat.from_rotation_vector(step.plain[i]).rotate(turn) + changes[i] + step.error[i]
+  }
+
+  largest_angle(changes)
 }
 
 // Follows the rod from `start`, in steps that are `fineness` times shorter than rough ones.
@@ -233,7 +249,7 @@ fn follow(rest: Rod, start: Pose, damping: Damping, fineness: u8) -> Fall {
     step = step_with_drag(rest, current, equations, damping, largest_error, edit drag) else break
 
     if not is_doubtful {
-      change = carry_straying(rest, current, equations, damping, step, edit strayed)
+      change = carry_straying(rest, current, damping, step, edit strayed)
       is_doubtful = change > doubtful_share * step.angle and not is_in_valley(rest, equations, 0.0)
     }
 

@@ -50,15 +50,3 @@ pub simd fn solve(rows: [Row], shift: F64) -> List<Vector>? {
   for i in reverse 1..rows.size { solution[i - 1] -= factors[i - 1].apply(solution[i]) }
   solution
 }
-
-// Returns the same matrix, with the right side for which `x` is the solution.
-pub fn with_solution(rows: [Row], x: [Vector]) -> List<Row> {
-  require x.size == rows.size
-
-  List.filled_by(rows.size, i => {
-    var right_side = rows[i].own.apply(x[i])
-    if i > 0 { right_side += rows[i - 1].next.transpose().apply(x[i - 1]) }
-    if i + 1 < rows.size { right_side += rows[i].next.apply(x[i + 1]) }
-    Row { ..rows[i], right_side }
-  })
-}

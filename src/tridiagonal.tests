@@ -17,7 +17,6 @@ test "the solution meets every equation" (seed: u16) {
     if i > 0 { left_side += rows[i - 1].next.transpose().apply(x[i - 1]) }
     if i + 1 < rows.size { left_side += row.next.apply(x[i + 1]) }
     expect (left_side - row.right_side).length() < 1e-13
-    expect (with_solution(rows, x)[i].right_side + x[i] * shift - row.right_side).length() < 1e-13
   }
 }
 
