@@ -64,3 +64,11 @@ pub fn Rod.new(strand: Strand, points: [Point], stiffness: PerJoint, gravity: Po
   segments.reverse()
   Rod { length, free_share: groom.length_of(points[first..]) / length, segments }
 }
+
+// If the rod lies in one upright plane, to about a degree, returns that plane's normal.
+pub fn Rod.upright_plane(self) -> Vector? {
+  torques = @segments.map(segment => segment.span.cross(segment.load))
+  normal = try (try torques.max_by(torque => torque.length())).normalize()
+  is_flat = @segments.all(segment => segment.span.dot(normal).abs() <= 0.02 * segment.span.length())
+  if is_flat { normal } else { none }
+}

@@ -27,11 +27,13 @@ const settled_step = 1e-8
 
 // The most that a rough step may stray, in radians. Steps that are n times finer stray n^2 less.
 const largest_step_error = 0.01
+const finest: u8 = 16
 
 // A fall is doubtful once its straying would change a step on a ridge by this share. What's tracked
 // is the straying of plain steps, which is several times that of the steps that are taken.
-const doubtful_share = 0.6
+const doubtful_share = 0.4
 const probing_turn = 1e-4
+const rolled_out = 0.1  // how far a flat rod leans, in radians, once it has left its plane
 
 // A buckled upright strand can swing around the vertical freely, and needs some drag to stop.
 const least_drag = 1e-6
@@ -45,8 +47,9 @@ const most_steps = 1000  // in a rough fall
 const most_sliding_steps = 50
 
 pub data Fall {
-  end: Pose?,         // the stable balance that the rod reaches, if it reaches one
-  is_doubtful: Bool,  // whether it came so near a ridge that it might have gone the other way
+  end: Pose?,  // the stable balance that the rod reaches, if it reaches one
+  // whether it came so near a ridge that it might have gone the other way
+  is_doubtful: Bool = false,
 }
 
 data Step {
@@ -67,6 +70,12 @@ fn largest_angle(turns: [Vector]) -> F64 {
   var largest = 0.0
   for turn in turns { largest = max(largest, turn.length()) }
   largest
+}
+
+fn dot(a: [Vector], b: [Vector]) -> F64 {
+  var total = 0.0
+  for i, turn in a { total += turn.dot(b[i]) }
+  total
 }
 
 fn with_drag_in_joints(drag: F64, rest: Rod, equations: [Row]) -> List<Row> {
@@ -216,7 +225,7 @@ fn nearby_bottom(rest: Rod, start: Pose, equations: [Row]) -> Pose? {
 }
 
 // Carries `strayed`, the turns from the rod's pose to its true one, through a step. Returns the
-// angle by which they'd have changed that step.
+// angle by which they'd have changed that step, or 0 if they're dying away.
 fn carry_straying(
   rest: Rod,
   current: Pose,
@@ -231,32 +240,48 @@ fn carry_straying(
     else return F64.infinity()
 
   changes = List.filled_by(probed.size, i => (probed[i] - step.plain[i]) * scale)
+  growth = dot(changes, strayed)
+
+  // An error along the path only makes the rod early or late, so it's left out.
+  along = dot(step.error, step.plain) / dot(step.plain, step.plain)
   for i, edit turn in strayed {
-    turn = Quat.from_rotation_vector(step.plain[i]).rotate(turn) + changes[i] + step.error[i]
+    turn = Quat.from_rotation_vector(step.plain[i]).rotate(turn) + changes[i]
+    turn += step.error[i] - step.plain[i] * along
   }
 
-  largest_angle(changes)
+  if growth < 0.0 { 0.0 } else { largest_angle(changes) }
 }
 
-// Follows the rod from `start`, in steps that are `fineness` times shorter than rough ones.
+// A flat rod often falls along a ridge until it rolls out of its plane. That ridge's sides mirror
+// each other, so there's no need to be sure which one it takes.
+fn ignore_sideways_straying(current: Pose, normal: Vector, edit strayed: [Vector]) {
+  if current.any(rotation => (rotation.rotate(normal) - normal).length() > rolled_out) { return }
+  for edit turn in strayed { turn = normal * turn.dot(normal) }
+}
+
+// Follows the rod from `start`, in steps that are `fineness` times shorter than rough ones. Unless
+// they're the finest, it gives up as soon as the fall is doubtful.
 fn follow(rest: Rod, start: Pose, damping: Damping, fineness: u8) -> Fall {
-  largest_error = largest_step_error / F64(fineness).powi(2)
-  var current = copy start, drag = 1.0, is_doubtful = false
-  var strayed = List.filled(start.size, Vec3<F64>.zero())
+  largest_error = largest_step_error / (F64(fineness) * F64(fineness))
+  plane = rest.upright_plane()
+  var current = copy start, drag = 1.0, strayed = List.filled(start.size, Vec3<F64>.zero())
   for _ in 0..most_steps * Int(fineness) {
     equations = pose.balance_equations(rest, current)
-    if nearby_bottom(rest, current, equations) is some(end) { return Fall { end, is_doubtful } }
+    if nearby_bottom(rest, current, equations) is some(end) { return Fall { end } }
     step = step_with_drag(rest, current, equations, damping, largest_error, edit drag) else break
 
-    if not is_doubtful {
+    if fineness < finest {
+      if plane is some(normal) { ignore_sideways_straying(current, normal, edit strayed) }
       change = carry_straying(rest, current, damping, step, edit strayed)
-      is_doubtful = change > doubtful_share * step.angle and not is_in_valley(rest, equations, 0.0)
+      if change > doubtful_share * step.angle and not is_in_valley(rest, equations, 0.0) {
+        return Fall { end: none, is_doubtful: true }
+      }
     }
 
     current = step.next
   }
 
-  Fall { end: none, is_doubtful }
+  Fall { end: none }
 }
 
 // Follows the rod from `start`, as finely as its path needs. A fall that needs the finest steps
@@ -267,7 +292,7 @@ pub fn settle(rest: Rod, start: Pose, damping: Damping) -> Fall {
     if not fall.is_doubtful { return fall }
   }
 
-  Fall { ..follow(rest, start, damping, 16), is_doubtful: true }
+  Fall { ..follow(rest, start, damping, finest), is_doubtful: true }
 }
 
 // Whether `balance` is on a ridge, and from `start` the rod soon gets below it, to a pose that

@@ -51,3 +51,11 @@ test "a strand may creep for hundreds of steps, but not for over a thousand" {
 test "forces that overflow don't settle" {
   expect let_go(Strand { ..straight(sideways, 4, 1e-300), mass: 1e300 }) is none
 }
+
+test "only a strand in one upright plane is flat" {
+  points: List<Point> = [[0.0, 0.0, 0.0], [0.6, 1.0, 0.8], [1.2, 0.0, each(1.6, 1.7)]]
+  strand = Strand { name: "arch", points, mass: 1.0, stiffness: :uniform(1.0) }
+  plane = Rod(strand, points, strand.stiffness, down).upright_plane()
+  expect plane.map(normal => normal.x.is_near(0.8, 1e-9))
+    == if points[2][2] == 1.6 { true } else { none }
+}

@@ -317,3 +317,21 @@ test "a close call passes only with 0.1% to spare" {
   expect holds_under(strand, strand.stiffness, usual) and not holds(strand)
   expect holds(strand, usual.with_gravity_times(0.999))
 }
+
+// A close call takes some fifty times as long.
+test "a flat guide that rolls out of its plane as it falls isn't a close call" {
+  var points: List<Point> = [[0.0, 0.0, 0.0]], position = vec3(0.0, 0.0, 0.0)
+  for i in 0..10 {
+    position += vec3(1.0, 0.5 - 0.6 * F64(i), 0.0).normalize_or_zero() / 10.0
+    points.push(groom.point_of(position))
+  }
+
+  strand = Strand { name: "flat", points, mass: 1.0, stiffness: :uniform(1.0) }
+  outcomes = List.filled_by(40, i => {
+    stiffness = PerJoint.uniform(0.1 * F64(0.95).powi(i))
+    shape = rest.rest_shape(strand, stiffness, down) else panic("it has no rest shape")
+    run_trials(strand, shape.points, stiffness, usual)
+  })
+
+  expect outcomes.has(:in_place) and outcomes.has(:away) and not outcomes.has(:close_call)
+}
