@@ -189,12 +189,27 @@ test "a groom that's piped in destroys nothing that the command didn't write" (
   })
 }
 
-test "a copy of a named groom may be replaced" with scenarios {
+const crop = `{"strands": [{"name": "crop", "points": [[0, 0, 0], [0.02, 0.01, 0]], `
+  + `"mass": 1.5e-7, "stiffness": 8e-9}]}`
+
+const brow = `{"strands": [{"name": "brow", "points": [[0, 0, 0], [0.01, 0, 0]], `
+  + `"mass": 6e-8, "stiffness": 8e-9}]}`
+
+test "a named groom doesn't replace another" with scenarios {
   with_tool(() => {
-    write_file("a", firm)
-    expect run_command("firm -o a").exit_code == 0
-    expect read_file("a") == corrected_spike("stable", `"stiffness":2`)
+    write_file("a.json", crop)
+    write_file("b.json", brow)
+    expect run_command("a.json --out b.json")
+      == refusal(2, "--out has to be new, empty or an earlier output")
+    expect run_command("b.json --out rest.json") == CommandResult { stdout: all_stable }
   })
+}
+
+test "a groom that has become --out by the time of writing isn't replaced"
+    with Fs, Disk, FileInfo, FileControl = system.FakeDisk.new() {
+  Fs.files["a"] = copy brow.bytes
+  expect write_groom("a", CorrectedGroom { gravity: samples.down, strands: [] }) fails :bad_input(_)
+  expect io.read("a") == brow.bytes
 }
 
 test "an output that can't be written exits with 3" with scenarios {
