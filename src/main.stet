@@ -36,7 +36,8 @@ claim before io.save_or_print(path, _) {
 }
 
 claim never uses files except [files.read, io.save_or_print]
-claim never uses io.save_or_print except [write_groom]
+claim never uses io.save_or_print except [write_line]
+claim never uses write_line except [write_groom]
 
 data Input {
   bytes: List<u8>,
@@ -90,6 +91,13 @@ fn read_groom(path: Path?, out: Path) -> Groom {
 }
 
 fn write_line(path: Path, line: Str) {
+  // With the line ready, the path is looked at afresh. A file there is empty or an earlier output.
+  claim before io.save_or_print(to, _) {
+    to == path and any io.stat(looked) returned found {
+      looked == path and (found?.kind != :file or is_empty_or_earlier_output(path) returned true)
+    }
+  }
+
   io.save_or_print(path, add => add(line + "\n")) catch e { fail Failure.write_failed("{e}") }
 }
 

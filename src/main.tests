@@ -175,7 +175,7 @@ test "a groom that's piped in replaces an earlier output, or an empty file" with
 }
 
 // Whatever a filter was given, it can turn into a valid groom.
-test "a groom that's piped in destroys nothing that the command didn't write" (
+test "however its groom is given, a run destroys nothing that the command didn't write" (
   extra: Text,
   position: u16,
 ) with scenarios {
@@ -185,6 +185,7 @@ test "a groom that's piped in destroys nothing that the command didn't write" (
   with_tool(() => {
     write_file("a", sculpted)
     expect run_command("- -o a", input: firm).exit_code == 2
+    expect run_command("firm -o a").exit_code == 2
     expect read_file("a") == sculpted
   })
 }
