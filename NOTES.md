@@ -15,7 +15,7 @@
    does to its two ends.
 6. A strand is stiffened only if it needs to be, and each one that needs it is listed. It's flagged
    only if no stiffening within its limits holds it, but for the two margins in README.md.
-7. The sculpted file is never overwritten, and the output file is never left half written.
+7. No run destroys a sculpted groom, and the output file is never left half written.
 8. Rounding moves no coordinate by more than half a unit in the Nth decimal place.
 9. `--decimals` changes nothing in the file but `rest_points`, and nothing in the list or the exit
    code. Without it, nothing is rounded, and no time goes to rounding.
@@ -46,8 +46,9 @@
   the strands that use it.
 - An unknown field is refused. An output file is therefore refused as an input, and can't be
   corrected twice.
-- Standard input and pipes don't say which file their groom came from, so with those, `--out` has
-  to be new, empty or an earlier output. With a groom that's named, it may be any other file.
+- An `--out` that exists and can't be read exits with 3, since it can't be checked.
+- `--out /dev/stdout` or `/dev/stderr` may be redirected to any file but the groom. But if the groom
+  came from standard input or a pipe, that file too has to be empty or an earlier output.
 - One bad strand refuses the whole file, and nothing is written.
 - The list goes to standard output, even after the JSON of `--out /dev/stdout`.
 - `--decimals` rounds a coordinate's exact binary value. So 0.125 is a tie, but 2.675, which is

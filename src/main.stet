@@ -70,15 +70,38 @@ fn is_empty_or_earlier_output(path: Path) -> Bool {
   true
 }
 
+const standard_streams: List<Text> = [
+  "/dev/stdout", "/dev/stderr", "/dev/fd/1", "/dev/fd/2", "/proc/self/fd/1", "/proc/self/fd/2",
+]
+
+// These look like files when they're redirected to one, but they're printed to, and not replaced.
+fn is_standard_stream(path: Path) -> Bool {
+  if standard_streams.has(path.display()) { return true }
+  target = file_details.link_target(path) catch _ { return false }
+  standard_streams.has(target.utf8_lossy())
+}
+
+fn stat_of_output(out: Path) -> io.Stat? {
+  io.stat(out) catch e { fail Failure.write_failed("{e}") }
+}
+
+fn refuse_to_replace(out: Path) {
+  if stat_of_output(out)?.kind != :file or is_standard_stream(out) { return }
+  if not is_empty_or_earlier_output(out) {
+    fail Failure.bad_input("--out has to be new, empty or an earlier output")
+  }
+}
+
 fn refuse_to_overwrite(input: Input, out: Path) {
-  output = io.stat(out) catch e { fail Failure.write_failed("{e}") }
-  target = output else return
+  target = stat_of_output(out) else return
   if input.file is some(sculpted) and sculpted.is_same_file(target) {
     fail Failure.bad_input("--out is the sculpted groom itself")
   }
 
+  if not input.is_secondhand { return refuse_to_replace(out) }
+
   // A filter could have made the input from any file, as in `convert groom | hair-rest - -o groom`.
-  if input.is_secondhand and target.kind is :file and not is_empty_or_earlier_output(out) {
+  if target.kind is :file and not is_empty_or_earlier_output(out) {
     fail Failure.bad_input("--out isn't an earlier output, and may be where the input came from")
   }
 }
@@ -91,13 +114,18 @@ fn read_groom(path: Path?, out: Path) -> Groom {
 }
 
 fn write_line(path: Path, line: Str) {
-  // With the line ready, the path is looked at afresh. A file there is empty or an earlier output.
+  // With the line ready, the path is looked at afresh. A file there is empty or an earlier output,
+  // unless it's only printed to.
   claim before io.save_or_print(to, _) {
     to == path and any io.stat(looked) returned found {
-      looked == path and (found?.kind != :file or is_empty_or_earlier_output(path) returned true)
+      looked == path
+        and (found?.kind != :file
+          or is_standard_stream(path) returned true
+          or is_empty_or_earlier_output(path) returned true)
     }
   }
 
+  refuse_to_replace(path)
   io.save_or_print(path, add => add(line + "\n")) catch e { fail Failure.write_failed("{e}") }
 }
 

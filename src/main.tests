@@ -164,12 +164,14 @@ test "a groom that's piped in, even through a filter, replaces no sculpted groom
   })
 }
 
-test "a groom that's piped in replaces an earlier output, or an empty file" with scenarios {
+test "a groom that's named or piped in replaces an earlier output, or an empty file"
+    with scenarios {
+  source = each("firm", "-")
   earlier =
     each("", corrected_spike("stable", `"stiffness":3`), `{"gravity":[0,-1,0],"strands":[]}`)
   with_tool(() => {
     write_file("a", earlier)
-    expect run_command("- -o a", input: firm).exit_code == 0
+    expect run_command("{source} -o a", input: firm).exit_code == 0
     expect read_file("a") == corrected_spike("stable", `"stiffness":2`)
   })
 }
@@ -252,7 +254,7 @@ test "one unstable strand is listed and exits with 1, wherever it is in the file
 
 test "whatever fails, the output is the old file or the new one" with scenarios {
   with_tool(() => {
-    write_file("a", "earlier")
+    write_file("a", corrected_spike("stable", `"stiffness":3`))
     check_all_or_nothing("firm -o a")
   })
 }

@@ -55,6 +55,30 @@ expect_text colored '"color"'
 { sleep 0.3; cat one; } | tee late | expect_exit 2 "$PROGRAM" - -o late
 cmp late original
 
+# A named groom doesn't replace another, even through a link, or if that's also standard output.
+ln -s one other
+expect_exit 2 "$PROGRAM" in -o other
+expect_text err --out
+expect_exit 2 sh -c '"$PROGRAM" in -o other >> one'
+cmp one original
+
+# A standard stream is only added to, so its file may hold anything.
+ln -s /dev/stdout stream
+for name in /dev/stdout /dev/fd/1 /dev/stderr stream; do
+  echo earlier > log
+  "$PROGRAM" one -o $name >> log 2>&1
+  expect_text log earlier
+  expect_text log '"rest_points"'
+done
+
+# Devices and pipes are written as they are.
+expect_exit 0 "$PROGRAM" one -o /dev/null
+mkfifo pipe
+timeout 20 cat pipe > piped &
+expect_exit 0 "$PROGRAM" one -o pipe
+wait
+expect_text piped '"rest_points"'
+
 # A list that can't be printed isn't a success.
 if [ -w /dev/full ]; then
   expect_exit 3 sh -c '"$PROGRAM" one -o rest.json > /dev/full'
