@@ -218,6 +218,16 @@ test "a groom that has become --out by the time of writing isn't replaced"
 test "an output that can't be written exits with 3" with scenarios {
   with_tool(() => {
     expect run_command("firm -o missing/a") == refusal(3, `"missing/a": no such file or folder`)
+
+    write_file("a.json", crop)
+    expect run_command("a.json --out nowhere/rest.json")
+      == refusal(3, `"nowhere/rest.json": no such file or folder`)
+  })
+}
+
+test "a bad groom exits with 2, even if --out has no folder" with scenarios {
+  with_tool(() => {
+    expect run_command("- -o missing/a", input: "[]").exit_code == 2
   })
 }
 

@@ -128,9 +128,23 @@ def check_rounding(strands, results, decimals):
     return unrounded_count
 
 
+def check_bad_folder(strands):
+    """An --out that has no folder is refused in a small part of the time that solving takes."""
+    start = os.times().children_user
+    solve(strands)
+    solving_time = os.times().children_user - start
+    for out, reason in ("nowhere/a", "no such file or folder"), ("groom.json/a", "it isn't a folder"):
+        start = os.times().children_user
+        command = [os.environ["PROGRAM"], "groom.json", "-o", out]
+        run = subprocess.run(command, capture_output=True, text=True)
+        assert (run.returncode, run.stdout, run.stderr) == (3, "", f'hair-rest: "{out}": {reason}\n')
+        assert os.times().children_user - start < solving_time / 4, f"{out} was refused too late"
+
+
 strand_count, chain_points = map(int, sys.argv[1:] or [5000, 20000])
 rng = random.Random(1)
 head = [guide(f"guide_{i}", 32, rng) for i in range(strand_count)]
+check_bad_folder(head[:500])
 for strands in head, [tapered(strand, rng) for strand in head[: strand_count // 5]]:
     results = solve(strands)
     assert {result["status"] for result in results} == {"stable", "stiffened", "unstable"}
