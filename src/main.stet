@@ -151,6 +151,12 @@ fn run(options: Options) -> u8 {
     }
   }
 
+  // Nothing is solved until --out has been seen to exist, or a save to it has been tried.
+  claim before solver.correct(_, _, _) {
+    any io.stat(looked) returned found { looked == options.out.path() and found is not none }
+      or any io.save_with(tried, _, _) failed { tried == options.out.path() }
+  }
+
   // The exit code is 1 if a strand in the file is flagged, and otherwise 0.
   claim if succeeds {
     any write_groom(_, written) returned _ {
