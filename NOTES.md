@@ -46,7 +46,7 @@
   the strands that use it.
 - An unknown field is refused. An output file is therefore refused as an input, and can't be
   corrected twice.
-- An `--out` that exists and can't be read exits with 3, since it can't be checked.
+- An `--out` that's a folder, can't be read or can't be created also exits with 3 before solving.
 - `--out /dev/stdout` or `/dev/stderr` may be redirected to any file but the groom. But if the groom
   came from standard input or a pipe, that file too has to be empty or an earlier output.
 - One bad strand refuses the whole file, and nothing is written.

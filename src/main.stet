@@ -35,7 +35,8 @@ claim before io.save_or_print(path, _) {
   any refuse_to_overwrite(_, out) returned _ { path == out }
 }
 
-claim never uses files except [files.read, io.save_or_print]
+claim never uses files except [files.read, io.save_or_print, io.save_with]
+claim never uses io.save_with except [io.save_or_print, rehearse_save]
 claim never uses io.save_or_print except [write_line]
 claim never uses write_line except [write_groom]
 
@@ -92,6 +93,18 @@ fn refuse_to_replace(out: Path) {
   }
 }
 
+data Abandoned {}
+
+// Begins a save and abandons it, so that a bad folder fails now just as it would after solving. The
+// limits in package.stet don't allow a look at the folder itself.
+fn rehearse_save(out: Path) {
+  claim io.save_with never returned _
+
+  io.save_with(out, _ => fail Abandoned {}) catch e {
+    if e is io.Error(cause) { fail Failure.write_failed("{cause}") }
+  }
+}
+
 fn refuse_to_overwrite(input: Input, out: Path) {
   target = stat_of_output(out) else return
   if input.file is some(sculpted) and sculpted.is_same_file(target) {
@@ -110,6 +123,7 @@ fn read_groom(path: Path?, out: Path) -> Groom {
   input = read_input(path) catch e { fail Failure.bad_input("{e}") }
   sculpted = groom.parse(input.bytes) catch e { fail Failure.bad_input("{e}") }
   refuse_to_overwrite(input, out)  // Only now, since `tee` may fill --out while the input is read.
+  if stat_of_output(out)?.kind is none | some(:folder) { rehearse_save(out) }
   sculpted
 }
 
