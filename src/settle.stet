@@ -269,6 +269,7 @@ fn follow(rest: Rod, start: Pose, damping: Damping, fineness: u8) -> Fall {
     equations = pose.balance_equations(rest, current)
     if nearby_bottom(rest, current, equations) is some(end) { return Fall { end } }
     step = step_with_drag(rest, current, equations, damping, largest_error, edit drag) else break
+    if step.angle == 0.0 { break }  // It's balanced on a ridge.
 
     if fineness < finest {
       if plane is some(normal) { ignore_sideways_straying(current, normal, edit strayed) }

@@ -2,6 +2,7 @@ import vectors { vec3 }
 import extra/space { Quat }
 import ./groom { Point, Strand }
 import ./model
+import ./rest as unloaded
 import ./samples { are_near, curly, down, sideways, straight, up }
 
 // Takes the strand's points as its rest shape, tilts it about z, and lets it go.
@@ -58,4 +59,19 @@ test "only a strand in one upright plane is flat" {
   plane = Rod(strand, points, strand.stiffness, down).upright_plane()
   expect plane.map(normal => normal.x.is_near(0.8, 1e-9))
     == if points[2][2] == 1.6 { true } else { none }
+}
+
+test "rough steps are enough for limp, flat hair that rolls out of its plane" {
+  var points: List<Point> = [[0.0, 0.0, 0.0]], position = vec3(0.0, 0.0, 0.0)
+  for i in 0..16 {
+    angle = (-0.5 - F64(i)).exp()
+    position += vec3(angle.sin(), -angle.cos(), 0.0) / 16.0
+    points.push(groom.point_of(position))
+  }
+
+  strand = Strand { name: "flat", points, mass: 1.0, stiffness: :uniform(0.0008) }
+  shape = unloaded.rest_shape(strand, strand.stiffness, down) else panic("it has no rest shape")
+  rest = Rod(strand, shape.points, strand.stiffness, down)
+  start = List.filled(16, Quat.from_rotation_vector(vec3(1e-4, 0.0, 0.0)))
+  expect not follow(rest, start, :segments, 1).is_doubtful
 }

@@ -298,17 +298,24 @@ fn coil_with(seed: u8, stiffness: Stiffness) -> Strand {
   Strand { ..samples.coil(seed, 1.0), stiffness: :listed(joints) }
 }
 
-test "the line between passing and failing is where the plain model starts to fall" (seed: u8) {
+// Returns the stiffness at which a strand starts to pass, to within 0.01%.
+fn least_that(passes: fn(Stiffness) -> Bool) -> Stiffness {
   var soft = 0.001, firm = 1.0
-  expect holds(coil_with(seed, firm))
+  expect passes(firm)
   while firm > soft * 1.0001 {
     middle = (soft * firm).sqrt()
-    if holds(coil_with(seed, middle)) { firm = middle } else { soft = middle }
+    if passes(middle) { firm = middle } else { soft = middle }
   }
 
+  firm
+}
+
+test "the line between passing and failing is where the plain model starts to fall" (seed: u8) {
+  line = least_that(stiffness => holds(coil_with(seed, stiffness)))
+
   // The model's own rounds can move the line by up to 0.1%.
-  expect model_holds(coil_with(seed, firm * 1.001))
-  expect not model_holds(coil_with(seed, soft * 0.99))
+  expect model_holds(coil_with(seed, line * 1.001))
+  expect not model_holds(coil_with(seed, line * 0.99))
 }
 
 test "a close call passes only with 0.1% to spare" {
@@ -316,22 +323,4 @@ test "a close call passes only with 0.1% to spare" {
   expect not holds_under(strand, strand.stiffness, usual.with_gravity_times(1.0001))
   expect holds_under(strand, strand.stiffness, usual) and not holds(strand)
   expect holds(strand, usual.with_gravity_times(0.999))
-}
-
-// A close call takes some fifty times as long.
-test "a flat guide that rolls out of its plane as it falls isn't a close call" {
-  var points: List<Point> = [[0.0, 0.0, 0.0]], position = vec3(0.0, 0.0, 0.0)
-  for i in 0..10 {
-    position += vec3(1.0, 0.5 - 0.6 * F64(i), 0.0).normalize_or_zero() / 10.0
-    points.push(groom.point_of(position))
-  }
-
-  strand = Strand { name: "flat", points, mass: 1.0, stiffness: :uniform(1.0) }
-  outcomes = List.filled_by(40, i => {
-    stiffness = PerJoint.uniform(0.1 * F64(0.95).powi(i))
-    shape = rest.rest_shape(strand, stiffness, down) else panic("it has no rest shape")
-    run_trials(strand, shape.points, stiffness, usual)
-  })
-
-  expect outcomes.has(:in_place) and outcomes.has(:away) and not outcomes.has(:close_call)
 }
