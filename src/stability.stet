@@ -6,7 +6,8 @@ import ./groom { PerJoint, Point, Strand, Vector }
 import ./pose { Pose }
 import ./rest { RestShape }
 import ./rod { Rod }
-import ./settle { Damping, Fall }
+import ./settle
+import ./stepping { Damping }
 
 pub type Degrees = F64 where 0.0 < it < 180.0, "must be more than 0 and less than 180"
 pub type Tolerance = F64 where it > 0.0, "must be more than 0"
