@@ -85,6 +85,7 @@ fn lowest_rung_that_holds(
   proved require is_at_most(strand, too_soft, ceiling)
 
   claim if result is none { stable_rest_points(strand, ceiling, conditions) is none }
+  claim if result is none { stability.is_too_soft(strand, ceiling, conditions) }
   claim if result is some(rung) {
     is_between(strand, too_soft, rung.hold.stiffness, ceiling)
       and identical(
@@ -116,6 +117,7 @@ pub fn stiffen(
   proved require is_at_most(strand, too_soft, ceiling)
 
   claim if result is none { stable_rest_points(strand, ceiling, conditions) is none }
+  claim if result is none { stability.is_too_soft(strand, ceiling, conditions) }
   claim if result is some(hold) {
     is_between(strand, too_soft, hold.stiffness, ceiling)
       and identical(stable_rest_points(strand, hold.stiffness, conditions), hold.rest_points)
