@@ -22,11 +22,8 @@ const settled_step = 1e-8
 const largest_step_error = 0.01
 const finest: u8 = 16
 
-// A fall is doubtful once its straying would change a step on a ridge by this share. What's tracked
-// is the straying of plain steps, which is several times that of the steps that are taken.
-const doubtful_share = 0.4
-const probing_turn = 1e-4
-const rolled_out = 0.1  // how far a flat rod leans, in radians, once it has left its plane
+const probing_turn = 1e-4  // short enough that a step responds in proportion
+const rolled_out = 0.1     // how far a flat rod leans, in radians, once it has left its plane
 
 const most_steps = 1000  // in a rough fall
 const most_sliding_steps = 50
@@ -34,6 +31,13 @@ const most_sliding_steps = 50
 pub data Fall {
   end: Pose?,                 // the stable balance that the rod reaches, if it reaches one
   is_doubtful: Bool = false,  // whether it might have gone down the other side of a ridge
+}
+
+// A fall is doubtful once its straying would change a step on a ridge by this share. What's tracked
+// is the straying of plain steps, which is usually several times that of the steps that are taken.
+// Air is held to less, since with 0.4 it passed a few curls that were over 0.1% too soft.
+fn doubtful_share(damping: Damping) -> F64 {
+  if damping is :air { 0.1 } else { 0.4 }
 }
 
 fn dot(a: [Vector], b: [Vector]) -> F64 {
@@ -123,7 +127,7 @@ fn follow(rest: Rod, start: Pose, damping: Damping, fineness: u8) -> Fall {
     if fineness < finest {
       if plane is some(normal) { ignore_sideways_straying(current, normal, edit strayed) }
       change = carry_straying(rest, current, damping, step, edit strayed)
-      if change > doubtful_share * step.angle and not is_in_valley(rest, equations, 0.0) {
+      if change > doubtful_share(damping) * step.angle and not is_in_valley(rest, equations, 0.0) {
         return Fall { end: none, is_doubtful: true }
       }
     }
