@@ -315,7 +315,9 @@ test "the line between passing and failing is where the plain model starts to fa
 
   // The model's own rounds can move the line by up to 0.1%.
   expect model_holds(coil_with(seed, line * 1.001))
-  expect not model_holds(coil_with(seed, line * 0.99))
+
+  // More weight is the same as less stiffness at every joint.
+  expect not model_holds(Strand { ..coil_with(seed, line), mass: 1.005 })
 }
 
 test "a close call passes only with 0.1% to spare" {
