@@ -19,13 +19,15 @@ Where the joints that can bend differ, a column has the least and the greatest, 
 | Argument | Meaning |
 |-|-|
 | `GROOM` | The sculpted strands, or `-` for standard input |
-| `-o`, `--out FILE` | Where to write the corrected strands. After `-` or a pipe, it replaces only an earlier output |
+| `-o`, `--out FILE` | Where to write the corrected strands. A file has to be new, empty or an earlier output |
 | `--nudge DEGREES` | How far the stability test turns each tip. It's 5 by default |
 | `--tolerance FRACTION` | How far a point may settle from its place, in strand lengths. It's 0.001 by default |
 | `--decimals N` | Rounds the rest points to N places, from 0 to 15, for a [smaller file](#smaller-files) |
 
 It exits with 0 if every strand holds, 1 if some are unstable (the file is still written), 2 for a
-bad argument or input, and 3 if it can't write its output.
+bad argument or input, and 3 if it can't write its output. An `--out` that holds anything else exits
+with 2, and one whose folder is missing exits with 3, both before solving. What it holds is checked
+again just before writing, so only a file that's put there during the write itself can be lost.
 
 ## The files
 
@@ -52,13 +54,19 @@ The output has the gravity and the same strands. Each has its `name` and its mas
 given, the `rest_points` and the `stiffness` to simulate with, its `pinned_points` if that's above
 1, and a `status`:
 
-- `stable`: it holds at its own stiffness.
+- `stable`: it holds at its own stiffness. It's given no headroom and isn't listed, so **it may have
+  next to nothing to spare.**
 - `stiffened`: it holds at the higher stiffness that it's been given. That's usually 10% more than
-  it needs, but **it may have little to spare** if its limits leave no room for that. A curl whose
-  weak joints are at their limits can pass by under 2%, and fall elsewhere in a simulator whose air
-  differs slightly.
-- `unstable`: it doesn't hold even with every joint at its limit, so its points and its stiffness
-  are left as they were sculpted. Its `needed_stiffness` is a `max_stiffness` at which it would hold.
+  the least that holds, but **it may have little to spare** if its limits leave no room for that. A
+  curl whose weak joints are at their limits can pass by under 2%, and fall elsewhere in a simulator
+  whose air differs slightly.
+- `unstable`: no stiffening within its limits holds it, so its points and its stiffness are left as
+  they were sculpted. Its `needed_stiffness` is a `max_stiffness` at which it would hold.
+
+Two margins can get a sound strand stiffened or flagged:
+- A strand may count as falling if it would fall with every joint 0.1% softer or stiffer.
+- Some curls hold, and then fall again when they're stiffer. Not every factor can be tried, so a
+  range of factors that hold may be missed if its top is under 1.25 times its bottom.
 
 `stiffness` and `needed_stiffness` are single numbers, unless the strand gave a list for its
 stiffness or its limit. Then both are lists, in which a joint that can't bend keeps its own.
@@ -75,8 +83,10 @@ These keep all of their digits:
 - A strand that would fail the stability test once it's rounded. The list doesn't mention it.
 
 So too few decimals save nothing. For 10,000 guides of 2 to 30 cm, in meters, a file of 23 MB became
-14 MB with six decimals, 13 MB with five, 16 MB with four and 23 MB with three. Testing the rounded
-strands again made those runs up to a fifth longer.
+14 MB with six decimals, 13 MB with five, 16 MB with four and 23 MB with three.
+
+The rounded strands are tested again. That about doubles the time if they're all stable, and adds
+about a sixth if half of them need stiffening, which takes far longer than one test.
 
 ## The physics
 
@@ -84,7 +94,8 @@ A strand is a chain of rigid segments with its mass at the points. At each joint
 a spring resists bending and twisting alike, with a torque per radian of that joint's EI over the mean
 length of the two segments that it joins (the scalp's counts as 0). The scalp holds the first
 segment's *rest* direction, so gravity bends that segment too. Pinned points never move, and the
-first joint that can bend is at the last of them, with its usual spring.
+first joint that can bend is at the last of them, with its usual spring. A joint with no weight
+beyond it never decides a status: it's simulated with the stiffness of the last joint that has some.
 
 Summing torques backward from the tip gives each joint's bend under gravity, and undoing those bends
 gives the rest shape. The stability test then bends the sculpted strand's free part in four directions
@@ -92,10 +103,12 @@ in turn, and each time lets it sink slowly until it stops. It also lets it go fr
 three times, since where a curl falls depends on what slows it: a drag on each segment's turning,
 friction in the joints, or air, which includes 1% of the first kind. Each time, every point has to
 settle within the tolerance of its sculpted place. That's a fraction of the whole strand's length,
-pinned or not.
+pinned or not. A fall is followed again in finer steps if their error could change where it ends.
 
-On four cores, 5,000 strands of 32 points take about 10 seconds, and 100,000 about five minutes.
-Time grows in step with the points, except that rounding slows a single strand of over 60,000.
+On four cores, 5,000 guides of 32 points take about 7 seconds if half of them need stiffening, and
+100,000 a little over two minutes. 5,000 stable ones take under a second. Long, limp hair is slower,
+at about 3 seconds for 300 guides of 0.3 to 1.5 m. Time grows in step with the points, except that
+the limits of floating-point arithmetic can slow a single strand of over 60,000.
 
 ## What's proved and what's tested
 
@@ -120,20 +133,27 @@ Time grows in step with the points, except that rounding slows a single strand o
 - `--decimals` changes nothing in the file but `rest_points`, and nothing in the list.
 - With `--decimals`, a strand that isn't flagged goes unrounded only if rounding would make it fail
   the stability test, or leave it with no length to measure.
-- No file is written but `--out`, and only after checking that it isn't the sculpted groom.
+- No file is written but `--out`. Once the JSON is ready, a file that's there is checked to be empty
+  or an earlier output, unless `--out` names standard output or standard error.
+- Nothing is solved until `--out` has been seen to exist, or a save to it has been tried.
 
 **Checked on every run:** a strand that settles away from the sculpted shape in the command's own
 simulation, or never settles there, is flagged. The stability test lets a strand go seven times:
 after each of four nudges, and from its rest shape with each of three drags. It's proved that:
 - A strand that isn't flagged came to rest within the tolerance all seven times, with the rest
   points, pins and stiffnesses that are written for it. That goes for rounded points too.
-- A strand fails the test only if it fails one of those trials, or has no rest shape.
+- A strand fails the test only if it fails one of those trials, has no rest shape, or is seen to
+  topple from an unstable balance. That's either as it is, or with 0.1% more or less weight.
 
-**That simulation isn't proved, and it can pass a strand that would fall.** A curl that only just
-passes, whether `stable` or `stiffened`, can settle far from its place when it's simulated in finer
-steps, even with the same drag. The known cases hold with 0.5% more stiffness, and
-[REVIEWS.md](REVIEWS.md) has one. Nor can the test show that a strand would survive a larger push,
-the swing of a real fall, or a simulator with another kind of rod or drag.
+**That simulation isn't proved, and it can still pass a strand that would fall:**
+- Its steps have some error. Of 2,186 ringlets that were each given the very least stiffness that
+  passes, 16 fell in much finer steps. All of those held with 0.1% less weight.
+- A flat strand can fall along a knife's edge, where the slightest sideways push decides when it
+  rolls over, and so where it ends. The test tries only one, a tilt of a hundredth of a degree.
+- A weightless tip that's much limper or firmer than the rest trails differently in air, which can
+  tip a curl that has little to spare.
+- It can't show that a strand would survive a larger push, the swing of a real fall, or a simulator
+  with another kind of rod or drag.
 
 **Only tested:**
 - The physics: the rest shape, the poses that a strand is let go from, and where it settles. It's
@@ -141,14 +161,16 @@ the swing of a real fall, or a simulator with another kind of rod or drag.
   that buckles under its own weight and a beam that rolls over sideways.
 - That each joint bends by its own stiffness, that only the free part bends, and that a strand with
   nothing left to bend is stable.
+- That a joint with no weight beyond it decides no status.
 - How a `mass` is spread along a strand, or along its rounded points.
 - That segments keep their lengths unless they're rounded.
-- That stiffening and `needed_stiffness` use one factor, and that it's little more than the strand
-  needs.
+- That stiffening and `needed_stiffness` use one factor, and that it's little more than the least
+  that holds.
+- That a flagged strand also fails between its own stiffness and its limits.
 - The rounding itself, including that no coordinate moves by more than half a unit in the last
   place. It's compared with exact arithmetic.
 - Reading the arguments and the groom, with their defaults, including the groom's `pinned_points`.
 - Which of 2 and 3 a failure exits with.
 - The list's layout, and its three columns of stiffnesses.
-- That the check on `--out` recognizes the sculpted groom, that the JSON reaches the disk, and that a
-  crash leaves the old output or the new one.
+- That the checks on `--out` recognize a sculpted groom and a missing folder, that the JSON reaches
+  the disk, and that a crash leaves the old output or the new one.

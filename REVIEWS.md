@@ -1,5 +1,7 @@
 # Reviews
 
+The bugs that these two reviews found have since been fixed, and their questions settled.
+
 ## 2027-01-07, after `--decimals`
 
 ### Bug: a curl that only just passes can settle away, and isn't flagged
