@@ -25,8 +25,8 @@
 - Stiffening multiplies the joints that can bend by the least factor that holds, found to within 2%,
   plus 10% of headroom. Each raised joint is rounded up to three digits, and its limit comes before
   the headroom and the rounding. A stable strand needs no headroom.
-- A strand whose limits leave it little headroom is marked `stiffened` like any other. So is one that
-  would fall again with the headroom. That gets a factor that holds, with no headroom or rounding.
+- A strand whose limits leave it little headroom is marked `stiffened` like any other. So is one
+  that would fall again with the headroom, which gets a factor that holds, unpadded and unrounded.
 - A `needed_stiffness` is the limits of the joints that can bend, times one factor that's found the
   same way.
 - A joint with no weight beyond it is stiffened along with the others, by the same factor.

@@ -107,8 +107,9 @@ pinned or not. A fall is followed again in finer steps if their error could chan
 
 On four cores, 5,000 guides of 32 points take about 7 seconds if half of them need stiffening, and
 100,000 a little over two minutes. 5,000 stable ones take under a second. Long, limp hair is slower,
-at about 3 seconds for 300 guides of 0.3 to 1.5 m. Time grows in step with the points, except that
-the limits of floating-point arithmetic can slow a single strand of over 60,000.
+at about 3 seconds for 300 guides of 0.3 to 1.5 m. Time grows in step with the points, though the
+limits of floating-point arithmetic may slow a single strand of over 60,000. An upright column of
+200,000 takes about 6 seconds.
 
 ## What's proved and what's tested
 
