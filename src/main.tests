@@ -1,6 +1,9 @@
 // These tests run the real main on a simulated machine.
+import json
 import tasks
+import ./groom
 import ./samples
+import ./solver { CorrectedGroom }
 import server/scenarios {
   CommandResult, check_all_or_nothing, main_host, read_file, run_command, write_file,
 }

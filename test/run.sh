@@ -71,6 +71,12 @@ for name in /dev/stdout /dev/fd/1 /dev/stderr stream; do
   expect_text log '"rest_points"'
 done
 
+# But a groom on standard input may have come from that file.
+expect_exit 2 sh -c 'cat one | "$PROGRAM" - -o /dev/stdout >> one'
+expect_exit 2 sh -c '"$PROGRAM" - -o /dev/stdout < original >> one'
+expect_text err 'where the input came from'
+cmp one original
+
 # Devices and pipes are written as they are.
 expect_exit 0 "$PROGRAM" one -o /dev/null
 mkfifo pipe
