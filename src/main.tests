@@ -1,48 +1,52 @@
 // These tests run the real main on a simulated machine.
 import json
 import tasks
-import ./groom
-import ./samples
-import ./solver { CorrectedGroom }
 import server/scenarios {
   CommandResult, check_all_or_nothing, main_host, read_file, run_command, write_file,
 }
-
-// One upright segment, which stands if its stiffness is over a quarter of its weight.
-fn spike(fields: Str) -> Text {
-  `{"gravity": [0, -1, 0], "strands": [{"name": "spike", "points": [[1, 2, 3], [1, 3, 3]], `
-    + `"mass": 4, `
-    + fields
-    + "}]}"
-}
-
-fn corrected_spike(status: Str, stiffness: Str) -> Text {
-  `{"gravity":[0,-1,0],"strands":[{"name":"spike","status":"`
-    + status
-    + `","mass":4,`
-    + stiffness
-    + `,"rest_points":[[1,2,3],[1,3,3]]}]}`
-    + "\n"
-}
-
-const firm = spike(`"stiffness": 2`)
-const soft = spike(`"stiffness": 0.5`)
+import ./groom
+import ./groom_files { column, firm_groom, fringe, groom_of, soft_groom, stalk, stalk_output }
+import ./samples
+import ./solver { CorrectedGroom }
 
 // Runs a test's commands on a machine that starts with these files.
 fn with_tool(scene: fn()) {
-  scenarios.run(main, autostart: false, files: [("firm", firm), ("soft", soft)], scene)
+  scenarios.run(main, autostart: false, files: [("firm", firm_groom), ("soft", soft_groom)], scene)
 }
+
+const one_stable = CommandResult { stdout: "1 strand: 1 stable, 0 stiffened, 0 unstable\n" }
 
 fn refusal(exit_code: u8, message: Str) -> CommandResult {
   CommandResult { exit_code, stderr: "hair-rest: {message}\n" }
 }
 
+// The tests send their output to the file a.
+fn written_groom() -> CorrectedGroom {
+  json.decode<CorrectedGroom>(read_file("a") else panic("there's no output"))
+}
+
+// Expects a run on this groom to exit with this code, and returns the list that it prints.
+fn list_for(input: Str, exit_code: u8 = 0) -> Text {
+  write_file("groom", input)
+  result = run_command("groom --out a")
+  expect result.exit_code == exit_code and result.stderr == ""
+  result.stdout
+}
+
+// Expects a groom of one stable strand to be written like this.
+fn check_rounded(input: Str, decimals: Int, expected: Str) {
+  with_tool(() => {
+    write_file("groom", input)
+    expect run_command("groom --out a --decimals {decimals}") == one_stable
+    expect read_file("a") == expected + "\n"
+  })
+}
+
 test "a stable groom, from a file or from standard input, exits with 0" with scenarios {
   with_tool(() => {
-    stdout = "1 strand: 1 stable, 0 stiffened, 0 unstable\n"
-    expect run_command("firm -o a") == CommandResult { stdout }
-    expect run_command("- --out b", input: firm) == CommandResult { stdout }
-    expect read_file("a") == corrected_spike("stable", `"stiffness":2`)
+    expect run_command("firm -o a") == one_stable
+    expect run_command("- --out b", input: firm_groom) == one_stable
+    expect read_file("a") == stalk_output("stable", `"stiffness":2`)
     expect read_file("b") == read_file("a")
   })
 }
@@ -51,26 +55,26 @@ test "an unstable strand is written with its flag, and exits with 1" with scenar
   with_tool(() => {
     stdout = """
       index  strand  status    stiffness  limit  needs
-          0  spike   unstable  0.5        0.5    1.11
+          0  stalk   unstable  0.5        0.5    1.11
       1 strand: 0 stable, 0 stiffened, 1 unstable
 
       """
     expect run_command("soft -o a") == CommandResult { exit_code: 1, stdout }
-    expect read_file("a") == corrected_spike("unstable", `"stiffness":0.5,"needed_stiffness":1.11`)
+    expect read_file("a") == stalk_output("unstable", `"stiffness":0.5,"needed_stiffness":1.11`)
   })
 }
 
 test "a stiffened strand is written with its new stiffness, and exits with 0" with scenarios {
   with_tool(() => {
-    input = spike(`"stiffness": 0.5, "max_stiffness": 1.05`)
+    input = groom_of([stalk(`"stiffness": 0.5, "max_stiffness": 1.05`)])
     stdout = """
       index  strand  status     stiffness  limit  needs
-          0  spike   stiffened  0.5        1.05   1.05
+          0  stalk   stiffened  0.5        1.05   1.05
       1 strand: 0 stable, 1 stiffened, 0 unstable
 
       """
     expect run_command("- -o a", input: input) == CommandResult { stdout }
-    expect read_file("a") == corrected_spike("stiffened", `"stiffness":1.05`)
+    expect read_file("a") == stalk_output("stiffened", `"stiffness":1.05`)
   })
 }
 
@@ -79,19 +83,21 @@ test "the tolerance is an option" with scenarios {
 }
 
 test "by default, a point may settle a thousandth of the strand's length away" with scenarios {
-  // A spike with stiffness k leans until k * angle = sin(angle): here by 0.00097 and by 0.00104.
+  // A stalk with stiffness k leans until k * angle = sin(angle): here by 0.00097 and by 0.00104.
   with_tool(() => {
-    expect run_command("- -o a", input: spike(`"stiffness": 0.999999843`)).exit_code == 0
-    expect run_command("- -o a", input: spike(`"stiffness": 0.99999982`)).exit_code == 1
+    expect run_command("- -o a", input: groom_of([stalk(`"stiffness": 0.999999843`)])).exit_code
+      == 0
+    expect run_command("- -o a", input: groom_of([stalk(`"stiffness": 0.99999982`)])).exit_code == 1
   })
 }
 
 test "by default, the nudge is 5 degrees" with scenarios {
   // This one sits in so shallow a valley that a little more stiffness buys another degree.
-  input = """
-    \{"gravity": [0, -1, 0], "strands": [\{"name": "hook", "mass": 1, "stiffness": STIFFNESS,
-      "points": [[0, 0, 0], [0.3, -0.3, -0.6], [-0.2, -0.7, -0.4], [-0.2, -0.3, 0.5]]}]}
-    """
+  input = groom_of([
+    `"name": "hook", "mass": 1, "stiffness": STIFFNESS, `
+      + `"points": [[0, 0, 0], [0.3, -0.3, -0.6], [-0.2, -0.7, -0.4], [-0.2, -0.3, 0.5]]`,
+  ])
+
   (softer, firmer) = (input.replace("STIFFNESS", "0.25805"), input.replace("STIFFNESS", "0.25825"))
   with_tool(() => {
     expect run_command("- -o a --nudge 4.5", input: softer).exit_code == 0
@@ -110,10 +116,9 @@ test "the help gives the defaults that README.md does" with scenarios {
 }
 
 test "a lock that survives a small nudge can be flipped by a large one" with scenarios {
-  input = """
-    \{"strands": [\{"name": "lock", "mass": 8.6e-7, "stiffness": 8e-9, "points": [
-      [0.073, 0.051, -0.013], [0.113, 0.07, -0.017], [0.147, 0.043, -0.011], [0.16, 0.001, -0.007]]}]}
-    """
+  lock = `"name": "lock", "mass": 8.6e-7, "stiffness": 8e-9, "points": [[0.073, 0.051, -0.013], `
+    + `[0.113, 0.07, -0.017], [0.147, 0.043, -0.011], [0.16, 0.001, -0.007]]`
+  input = groom_of([lock], gravity: none)
   with_tool(() => {
     expect run_command("- -o a", input: input).exit_code == 0
     expect run_command("- -o a --nudge 170", input: input).exit_code == 1
@@ -138,7 +143,7 @@ test "bad input exits with 2, and leaves an earlier output alone" with scenarios
     write_file("a", "earlier")
     expect run_command("x -o a") == refusal(2, `"x": no such file or folder`)
     expect run_command("x -o firm") == refusal(2, `"x": no such file or folder`)
-    expect run_command("- -o a", input: spike(`"stiffness": -1`))
+    expect run_command("- -o a", input: groom_of([stalk(`"stiffness": -1`)]))
       == refusal(2, `"strands[0].stiffness": must be more than 0`)
     expect read_file("a") == "earlier"
   })
@@ -154,28 +159,27 @@ test "an output file isn't corrected twice" with scenarios {
 test "the sculpted groom is never overwritten" with scenarios {
   with_tool(() => {
     expect run_command("firm -o ./firm") == refusal(2, "--out is the sculpted groom itself")
-    expect read_file("firm") == firm
+    expect read_file("firm") == firm_groom
   })
 }
 
 test "a groom that's piped in, even through a filter, replaces no sculpted groom" with scenarios {
-  input = each(firm, soft)
+  input = each(firm_groom, soft_groom)
   with_tool(() => {
     expect run_command("- -o firm", input: input)
       == refusal(2, "--out isn't an earlier output, and may be where the input came from")
-    expect read_file("firm") == firm
+    expect read_file("firm") == firm_groom
   })
 }
 
 test "a groom that's named or piped in replaces an earlier output, or an empty file"
     with scenarios {
   source = each("firm", "-")
-  earlier =
-    each("", corrected_spike("stable", `"stiffness":3`), `{"gravity":[0,-1,0],"strands":[]}`)
+  earlier = each("", stalk_output("stable", `"stiffness":3`), `{"gravity":[0,-1,0],"strands":[]}`)
   with_tool(() => {
     write_file("a", earlier)
-    expect run_command("{source} -o a", input: firm).exit_code == 0
-    expect read_file("a") == corrected_spike("stable", `"stiffness":2`)
+    expect run_command("{source} -o a", input: firm_groom).exit_code == 0
+    expect read_file("a") == stalk_output("stable", `"stiffness":2`)
   })
 }
 
@@ -184,45 +188,49 @@ test "however its groom is given, a run destroys nothing that the command didn't
   extra: Text,
   position: u16,
 ) with scenarios {
-  original = each("x", firm)
+  original = each("x", firm_groom)
   cut = Int(position) % (original.size + 1)
   sculpted = original[..cut] + extra + original[cut..]
   with_tool(() => {
     write_file("a", sculpted)
-    expect run_command("- -o a", input: firm).exit_code == 2
+    expect run_command("- -o a", input: firm_groom).exit_code == 2
     expect run_command("firm -o a").exit_code == 2
     expect read_file("a") == sculpted
   })
 }
 
-const crop = `{"strands": [{"name": "crop", "points": [[0, 0, 0], [0.02, 0.01, 0]], `
-  + `"mass": 1.5e-7, "stiffness": 8e-9}]}`
+const crop_groom = groom_of(
+  [`"name": "crop", "points": [[0, 0, 0], [0.02, 0.01, 0]], "mass": 1.5e-7, "stiffness": 8e-9`],
+  gravity: none,
+)
 
-const brow = `{"strands": [{"name": "brow", "points": [[0, 0, 0], [0.01, 0, 0]], `
-  + `"mass": 6e-8, "stiffness": 8e-9}]}`
+const brow_groom = groom_of(
+  [`"name": "brow", "points": [[0, 0, 0], [0.01, 0, 0]], "mass": 6e-8, "stiffness": 8e-9`],
+  gravity: none,
+)
 
 test "a named groom doesn't replace another" with scenarios {
   with_tool(() => {
-    write_file("a.json", crop)
-    write_file("b.json", brow)
+    write_file("a.json", crop_groom)
+    write_file("b.json", brow_groom)
     expect run_command("a.json --out b.json")
       == refusal(2, "--out has to be new, empty or an earlier output")
-    expect run_command("b.json --out rest.json") == CommandResult { stdout: all_stable }
+    expect run_command("b.json --out rest.json") == one_stable
   })
 }
 
 test "a groom that has become --out by the time of writing isn't replaced"
     with Fs, Disk, FileInfo, FileControl = system.FakeDisk.new() {
-  Fs.files["a"] = copy brow.bytes
+  Fs.files["a"] = copy brow_groom.bytes
   expect write_groom("a", CorrectedGroom { gravity: samples.down, strands: [] }) fails :bad_input(_)
-  expect io.read("a") == brow.bytes
+  expect io.read("a") == brow_groom.bytes
 }
 
 test "an output that can't be written exits with 3" with scenarios {
   with_tool(() => {
     expect run_command("firm -o missing/a") == refusal(3, `"missing/a": no such file or folder`)
 
-    write_file("a.json", crop)
+    write_file("a.json", crop_groom)
     expect run_command("a.json --out nowhere/rest.json")
       == refusal(3, `"nowhere/rest.json": no such file or folder`)
   })
@@ -237,18 +245,18 @@ test "a bad groom exits with 2, even if --out has no folder" with scenarios {
 test "a piped groom doesn't replace a file that can't be checked" with scenarios {
   with_tool(() => {
     main_host().edit_disk(disk => { disk.denied = ["firm"] })
-    expect run_command("- -o firm", input: soft) == refusal(3, `"firm": access is denied`)
+    expect run_command("- -o firm", input: soft_groom) == refusal(3, `"firm": access is denied`)
   })
 }
 
 test "one unstable strand is listed and exits with 1, wherever it is in the file" with scenarios {
   weak = each(0..3)
   strands = List.filled_by(3, i => {
-    `{"name": "s", "points": [[0, 0, 0], [0, 0, 1]], "mass": 4, "stiffness": `
-      + if i == weak { "0.5}" } else { "2}" }
+    `"name": "s", "points": [[0, 0, 0], [0, 0, 1]], "mass": 4, "stiffness": `
+      + if i == weak { "0.5" } else { "2" }
   })
 
-  input = `{"gravity": [0, 0, -1], "strands": [` + strands.join(", ") + "]}"
+  input = groom_of(strands, gravity: "[0, 0, -1]")
   with_tool(() => {
     stdout = """
       index  strand  status    stiffness  limit  needs
@@ -258,7 +266,7 @@ test "one unstable strand is listed and exits with 1, wherever it is in the file
       """
     expect run_command("- -o a", input: input) == CommandResult { exit_code: 1, stdout }
 
-    written = json.decode<CorrectedGroom>(read_file("a") else panic("there's no output"))
+    written = written_groom()
     expect written.gravity == [0.0, 0.0, -1.0]
     expect written.strands.map(strand => strand.status)
       == List.filled_by(3, i => if i == weak { solver.Status.unstable } else { :stable })
@@ -267,14 +275,14 @@ test "one unstable strand is listed and exits with 1, wherever it is in the file
 
 test "whatever fails, the output is the old file or the new one" with scenarios {
   with_tool(() => {
-    write_file("a", corrected_spike("stable", `"stiffness":3`))
+    write_file("a", stalk_output("stable", `"stiffness":3`))
     check_all_or_nothing("firm -o a")
   })
 }
 
 // Changes one byte of a valid input, or truncates the input there.
 test "damaged input is refused or solved, and doesn't hang" (position: u16, new_byte: u8?) {
-  var input = copy spike(`"stiffness": 0.5e-1, "max_stiffness": 1.5e1`).bytes
+  var input = copy groom_of([stalk(`"stiffness": 0.5e-1, "max_stiffness": 1.5e1`)]).bytes
   index = Int(position) % input.size
   if new_byte is some(byte) { input[index] = byte } else { input.truncate(index) }
   sculpted = groom.parse(input) catch _ { return }
@@ -285,28 +293,15 @@ test "damaged input is refused or solved, and doesn't hang" (position: u16, new_
   expect count == sculpted.strands.size
 }
 
-// A groom under a gravity of 1. Each item has one strand's fields.
-fn groom_of(strands: [Text], fields: Str = "") -> Text {
-  objects = strands.map(strand => "\{{strand}}")
-  `{"gravity": [0, -1, 0], ` + fields + `"strands": [` + objects.join(", ") + "]}"
-}
-
-fn written_strands() -> List<solver.CorrectedStrand> {
-  json.decode<CorrectedGroom>(read_file("a") else panic("there's no output")).strands
-}
-
-// Two upright segments. They stand if both joints have a stiffness of over 2.
-const column = `"points": [[0, 0, 0], [0, 1, 0], [0, 2, 0]], "point_masses": [0, 1, 1], `
-
 test "strands take the groom's pins or their own, which are written if above 1" with scenarios {
   strands = [
-    column + `"name": "held", "stiffness": 1.5`,
-    column + `"name": "loose", "stiffness": 1.5, "max_stiffness": 2.1, "pinned_points": 1`,
-    column + `"name": "clipped", "stiffness": 0.001, "pinned_points": 3`,
+    column(`"name": "held", "stiffness": 1.5`),
+    column(`"name": "loose", "stiffness": 1.5, "max_stiffness": 2.1, "pinned_points": 1`),
+    column(`"name": "clipped", "stiffness": 0.001, "pinned_points": 3`),
   ]
 
   with_tool(() => {
-    write_file("groom", groom_of(strands, `"pinned_points": 2, `))
+    write_file("groom", groom_of(strands, pinned_points: 2))
     stdout = """
       index  strand  status     stiffness  limit  needs
           1  loose   stiffened  1.5        2.1    2.1
@@ -314,7 +309,7 @@ test "strands take the groom's pins or their own, which are written if above 1" 
 
       """
     expect run_command("groom --out a") == CommandResult { stdout }
-    expect written_strands().map(strand => strand.pinned_points) == [2, none, 3]
+    expect written_groom().strands.map(strand => strand.pinned_points) == [2, none, 3]
   })
 }
 
@@ -326,7 +321,7 @@ test "a strand that's too short for the groom's pins is refused" with scenarios 
   ]
 
   with_tool(() => {
-    write_file("groom", groom_of(strands, `"pinned_points": 3, `))
+    write_file("groom", groom_of(strands, pinned_points: 3))
     expect run_command("groom --out a") == refusal(
       2,
       `"strands[1]": needs the groom's pinned_points to be from 1 to its number of points`,
@@ -336,14 +331,11 @@ test "a strand that's too short for the groom's pins is refused" with scenarios 
 }
 
 test "each free joint is raised by its torque over its own spring" with scenarios {
-  fringe = `"name": "fringe", "points": [[0, 0, 0], [1, 0, 0], [2, 0, 0], [3, 0, 0]], `
-    + `"point_masses": [0, 0, 0, 1], "stiffness": [9, 4, 2], "pinned_points": 2`
   with_tool(() => {
     write_file("groom", groom_of([fringe]))
-    expect run_command("groom --out a")
-      == CommandResult { stdout: "1 strand: 1 stable, 0 stiffened, 0 unstable\n" }
+    expect run_command("groom --out a") == one_stable
     expect samples.are_near(
-      written_strands()[0].rest_points,
+      written_groom().strands[0].rest_points,
       [[0.0, 0.0, 0.0], [1.0, 0.0, 0.0], [1.877583, 0.479426, 0.0], [2.417885, 1.320897, 0.0]],
       1e-6,
     )
@@ -351,7 +343,7 @@ test "each free joint is raised by its torque over its own spring" with scenario
 }
 
 test "a tip that's given no room isn't stiffened" with scenarios {
-  quiff = column + `"name": "quiff", "stiffness": 1.5, "max_stiffness": [2.6, 1.5]`
+  quiff = column(`"name": "quiff", "stiffness": 1.5, "max_stiffness": [2.6, 1.5]`)
   with_tool(() => {
     write_file("groom", groom_of([quiff]))
     stdout = """
@@ -361,7 +353,7 @@ test "a tip that's given no room isn't stiffened" with scenarios {
 
       """
     expect run_command("groom --out a") == CommandResult { stdout }
-    expect written_strands()[0].stiffness == :listed([2.6, 1.5])
+    expect written_groom().strands[0].stiffness == :listed([2.6, 1.5])
   })
 }
 
@@ -397,25 +389,8 @@ test "a list that's too long, or is above its limit, exits with 2" with scenario
   )
 
   with_tool(() => {
-    write_file("groom", groom_of([column + `"name": "bad", ` + fields]))
+    write_file("groom", groom_of([column(`"name": "bad", ` + fields)]))
     expect run_command("groom --out a") == refusal(2, `"strands[0]": ` + reason)
-  })
-}
-
-const all_stable = "1 strand: 1 stable, 0 stiffened, 0 unstable\n"
-
-const pinned_fringe = groom_of([
-  `"name": "fringe", "points": [[0, 0, 0], [1, 0, 0], [2, 0, 0], [3, 0, 0]], `
-    + `"point_masses": [0, 0, 0, 1], "stiffness": [9, 4, 2], "pinned_points": 2`,
-])
-
-// Expects a groom of one stable strand to be written like this.
-fn check_rounded(input: Str, decimals: Int, expected: Str) {
-  with_tool(() => {
-    write_file("groom", input)
-    expect run_command("groom --out a --decimals {decimals}")
-      == CommandResult { stdout: all_stable }
-    expect read_file("a") == expected + "\n"
   })
 }
 
@@ -423,25 +398,25 @@ test "--decimals rounds the rest points" with scenarios {
   expected = `{"gravity":[0,-1,0],"strands":[{"name":"fringe","status":"stable",`
     + `"point_masses":[0,0,0,1],"pinned_points":2,"stiffness":[9,4,2],`
     + `"rest_points":[[0,0,0],[1,0,0],[1.8776,0.4794,0],[2.4179,1.3209,0]]}]}`
-  check_rounded(pinned_fringe, 4, expected)
+  check_rounded(groom_of([fringe]), 4, expected)
 }
 
 test "--decimals leaves the mass, the stiffness and the gravity alone" with scenarios {
-  input = `{"gravity": [0, -9.80665, 0], "strands": [{"name": "crop", "points": `
+  crop = `"name": "crop", "points": `
     + `[[0.01, 0.09, 0], [0.02, 0.1, 0], [0.035, 0.104, 0.002], [0.05, 0.1, 0.005]], `
-    + `"mass": 2.9123456e-07, "stiffness": 8.1234567e-09}]}`
+    + `"mass": 2.9123456e-07, "stiffness": 8.1234567e-09`
   expected = `{"gravity":[0,-9.80665,0],"strands":[{"name":"crop","status":"stable",`
     + `"mass":2.9123456e-7,"stiffness":8.1234567e-9,"rest_points":[[0.01,0.09,0],`
     + `[0.019521,0.100457,-0.00004],[0.034039,0.105974,0.001904],[0.049397,0.103775,0.004953]]}]}`
-  check_rounded(input, 6, expected)
+  check_rounded(groom_of([crop], gravity: "[0, -9.80665, 0]"), 6, expected)
 }
 
 test "--decimals takes a tie away from zero, and writes no -0.0" with scenarios {
-  input = `{"strands": [{"name": "ties", "mass": 0, "stiffness": 1, `
-    + `"points": [[0, 0, 0], [100, 0.125, -0.00390625], [199.99609375, -0.125, 1.5]]}]}`
+  ties = `"name": "ties", "mass": 0, "stiffness": 1, `
+    + `"points": [[0, 0, 0], [100, 0.125, -0.00390625], [199.99609375, -0.125, 1.5]]`
   expected = `{"gravity":[0,-9.81,0],"strands":[{"name":"ties","status":"stable","mass":0,`
     + `"stiffness":1,"rest_points":[[0,0,0],[100,0.13,0],[200,-0.13,1.5]]}]}`
-  check_rounded(input, 2, expected)
+  check_rounded(groom_of([ties], gravity: none), 2, expected)
 }
 
 test "--decimals 0 writes whole numbers" with scenarios {
@@ -489,21 +464,20 @@ test "--decimals rounds a stiffened strand, and not a flagged one" with scenario
 }
 
 test "a strand keeps its digits unless the tolerance allows for its rounding" with scenarios {
+  input = groom_of([fringe])
   with_tool(() => {
-    passed = CommandResult { stdout: all_stable }
-    expect run_command("- -o exact", input: pinned_fringe) == passed
-    expect run_command("- -o a --decimals 1", input: pinned_fringe) == passed
+    expect run_command("- -o exact", input: input) == one_stable
+    expect run_command("- -o a --decimals 1", input: input) == one_stable
     expect read_file("a") == read_file("exact")
 
-    expect run_command("- -o a --decimals 1 --tolerance 0.1", input: pinned_fringe) == passed
-    expect written_strands()[0].rest_points[2..] == [[1.9, 0.5, 0.0], [2.4, 1.3, 0.0]]
+    expect run_command("- -o a --decimals 1 --tolerance 0.1", input: input) == one_stable
+    expect written_groom().strands[0].rest_points[2..] == [[1.9, 0.5, 0.0], [2.4, 1.3, 0.0]]
   })
 }
 
 test "--decimals may be 15, and is in the help" with scenarios {
   with_tool(() => {
-    expect run_command("- --decimals 15 --out a", input: pinned_fringe)
-      == CommandResult { stdout: all_stable }
+    expect run_command("- --decimals 15 --out a", input: groom_of([fringe])) == one_stable
     expect run_command("--help").stdout.contains("--decimals N")
   })
 }
@@ -517,28 +491,20 @@ test "any other --decimals exits with 2, and writes nothing" with scenarios {
   })
 }
 
-// Expects a groom of one strand, in the default gravity, to exit with this code. Returns its list.
-fn list_for(strand: Str, exit_code: u8 = 0) -> Text {
-  write_file("groom", `{"strands": [{` + strand + "}]}")
-  result = run_command("groom --out a")
-  expect result.exit_code == exit_code and result.stderr == ""
-  result.stdout
-}
-
-const coil = `"name": "coil", "mass": 1.31e-6, "stiffness": 8e-9, "points": [[0.0276, 0, 0], `
-  + `[-0.0003, -0.0091, 0.0276], [-0.0275, -0.0182, -0.0005], [0.0008, -0.0274, -0.0275], `
-  + `[0.0275, -0.0365, 0.001], [-0.0013, -0.0456, 0.0275]]`
-
 test "a coil that falls in air below 3.65e-8 gets more than that, or is flagged" with scenarios {
+  coil = `"name": "coil", "mass": 1.31e-6, "stiffness": 8e-9, "points": [[0.0276, 0, 0], `
+    + `[-0.0003, -0.0091, 0.0276], [-0.0275, -0.0182, -0.0005], [0.0008, -0.0274, -0.0275], `
+    + `[0.0275, -0.0365, 0.001], [-0.0013, -0.0456, 0.0275]], `
+    + `"max_stiffness": [LIMIT, LIMIT, 8e-9, 8e-9, 8e-9]`
+  input = groom_of([coil], gravity: none)
   with_tool(() => {
-    expect list_for(coil + `, "max_stiffness": [3.9e-8, 3.9e-8, 8e-9, 8e-9, 8e-9]`) == """
+    expect list_for(input.replace("LIMIT", "3.9e-8")) == """
       index  strand  status     stiffness  limit         needs
           0  coil    stiffened  8e-9       8e-9..3.9e-8  8e-9..3.9e-8
       1 strand: 0 stable, 1 stiffened, 0 unstable
 
       """
-    lower = coil + `, "max_stiffness": [3.5e-8, 3.5e-8, 8e-9, 8e-9, 8e-9]`
-    expect list_for(lower, exit_code: 1).contains("coil    unstable")
+    expect list_for(input.replace("LIMIT", "3.5e-8"), exit_code: 1).contains("coil    unstable")
   })
 }
 
@@ -547,13 +513,13 @@ test "a ringlet that only just falls is stiffened, or is flagged" with scenarios
     + `[0.002, -0.0246, -0.0326], [-0.0324, -0.0492, -0.0039], [-0.0058, -0.0739, 0.0321], `
     + `[0.0317, -0.0985, 0.0077], [0.0096, -0.1231, -0.0312]]`
   with_tool(() => {
-    expect list_for(ringlet + `, "max_stiffness": 1.75e-8`) == """
+    expect list_for(groom_of([ringlet + `, "max_stiffness": 1.75e-8`], gravity: none)) == """
       index  strand   status     stiffness  limit    needs
           0  ringlet  stiffened  1.68e-8    1.75e-8  1.75e-8
       1 strand: 0 stable, 1 stiffened, 0 unstable
 
       """
-    expect list_for(ringlet, exit_code: 1).contains("ringlet  unstable")
+    expect list_for(groom_of([ringlet], gravity: none), exit_code: 1).contains("ringlet  unstable")
   })
 }
 
@@ -563,27 +529,28 @@ test "a spiral gets the least factor that holds, even if it fails at its limit" 
     + `[0.0168, -0.1023, -0.0174], [0.0204, -0.1278, 0.0129], [-0.0086, -0.1534, 0.0226], `
     + `[-0.0239, -0.1789, -0.0039]], "stiffness": [8e-9, 8e-9, 8e-9, 8e-9, 8e-9, 8e-9, 1.1e-8], `
     + `"max_stiffness": [SCALP, 8e-9, 8e-9, 8e-9, 8e-9, 8e-9, 1.1e-8]`
+  input = groom_of([spiral], gravity: none)
   with_tool(() => {
-    expect list_for(spiral.replace("SCALP", "1.6e-8")).contains("spiral  stiffened")
-    expect written_strands()[0].stiffness.at(0).is_near(9.7e-9, 0.15e-9)
+    expect list_for(input.replace("SCALP", "1.6e-8")).contains("spiral  stiffened")
+    expect written_groom().strands[0].stiffness.at(0).is_near(9.7e-9, 0.15e-9)
 
-    expect list_for(spiral.replace("SCALP", "4e-8")) == """
+    expect list_for(input.replace("SCALP", "4e-8")) == """
       index  strand  status     stiffness     limit       needs
           0  spiral  stiffened  8e-9..1.1e-8  8e-9..4e-8  8e-9..1.1e-8
       1 strand: 0 stable, 1 stiffened, 0 unstable
 
       """
-    expect written_strands()[0].stiffness.at(0).is_near(9.7e-9, 0.15e-9)
+    expect written_groom().strands[0].stiffness.at(0).is_near(9.7e-9, 0.15e-9)
   })
 }
 
 test "a wisp with a limp and weightless tip is stable" with scenarios {
   (tip, limit) = each(("1e-21", ""), ("1e-30", `"max_stiffness": 4e-8, `))
-  input = `{"strands": [{"name": "wisp", "point_masses": [1.6e-7, 4.9e-7, 0], `
+  wisp = `"name": "wisp", "point_masses": [1.6e-7, 4.9e-7, 0], `
     + "\"stiffness\": [8e-9, {tip}], {limit}"
-    + `"points": [[0, 0, 0], [0.04, 0.03, 0], [0.08, 0.03, 0]]}]}`
+    + `"points": [[0, 0, 0], [0.04, 0.03, 0], [0.08, 0.03, 0]]`
   expected = `{"gravity":[0,-9.81,0],"strands":[{"name":"wisp","status":"stable",`
     + "\"point_masses\":[1.6e-7,4.9e-7,0],\"stiffness\":[8e-9,{tip}],"
     + `"rest_points":[[0,0,0],[0.016033,0.04736,0],[0.049027,0.069974,0]]}]}`
-  check_rounded(input, 6, expected)
+  check_rounded(groom_of([wisp], gravity: none), 6, expected)
 }
