@@ -1,22 +1,20 @@
-// These tests run the real main on a simulated machine.
+// These tests run the real main on a simulated machine. Those of --out are in output.tests.
 import json
 import tasks
-import server/scenarios {
-  CommandResult, check_all_or_nothing, main_host, read_file, run_command, write_file,
-}
+import server/scenarios { CommandResult, read_file, run_command, write_file }
 import ./groom
 import ./groom_files { column, firm_groom, fringe, groom_of, soft_groom, stalk, stalk_output }
 import ./samples
 import ./solver { CorrectedGroom }
 
 // Runs a test's commands on a machine that starts with these files.
-fn with_tool(scene: fn()) {
+pub fn with_tool(scene: fn()) {
   scenarios.run(main, autostart: false, files: [("firm", firm_groom), ("soft", soft_groom)], scene)
 }
 
-const one_stable = CommandResult { stdout: "1 strand: 1 stable, 0 stiffened, 0 unstable\n" }
+pub const one_stable = CommandResult { stdout: "1 strand: 1 stable, 0 stiffened, 0 unstable\n" }
 
-fn refusal(exit_code: u8, message: Str) -> CommandResult {
+pub fn refusal(exit_code: u8, message: Str) -> CommandResult {
   CommandResult { exit_code, stderr: "hair-rest: {message}\n" }
 }
 
@@ -42,25 +40,14 @@ fn check_rounded(input: Str, decimals: Int, expected: Str) {
   })
 }
 
+// Statuses, the list and the exit code.
+
 test "a stable groom, from a file or from standard input, exits with 0" with scenarios {
   with_tool(() => {
     expect run_command("firm -o a") == one_stable
     expect run_command("- --out b", input: firm_groom) == one_stable
     expect read_file("a") == stalk_output("stable", `"stiffness":2`)
     expect read_file("b") == read_file("a")
-  })
-}
-
-test "an unstable strand is written with its flag, and exits with 1" with scenarios {
-  with_tool(() => {
-    stdout = """
-      index  strand  status    stiffness  limit  needs
-          0  stalk   unstable  0.5        0.5    1.11
-      1 strand: 0 stable, 0 stiffened, 1 unstable
-
-      """
-    expect run_command("soft -o a") == CommandResult { exit_code: 1, stdout }
-    expect read_file("a") == stalk_output("unstable", `"stiffness":0.5,"needed_stiffness":1.11`)
   })
 }
 
@@ -78,174 +65,16 @@ test "a stiffened strand is written with its new stiffness, and exits with 0" wi
   })
 }
 
-test "the tolerance is an option" with scenarios {
-  with_tool(() => { expect run_command("soft -o a --tolerance 2").exit_code == 0 })
-}
-
-test "by default, a point may settle a thousandth of the strand's length away" with scenarios {
-  // A stalk with stiffness k leans until k * angle = sin(angle): here by 0.00097 and by 0.00104.
+test "an unstable strand is written with its flag, and exits with 1" with scenarios {
   with_tool(() => {
-    expect run_command("- -o a", input: groom_of([stalk(`"stiffness": 0.999999843`)])).exit_code
-      == 0
-    expect run_command("- -o a", input: groom_of([stalk(`"stiffness": 0.99999982`)])).exit_code == 1
-  })
-}
+    stdout = """
+      index  strand  status    stiffness  limit  needs
+          0  stalk   unstable  0.5        0.5    1.11
+      1 strand: 0 stable, 0 stiffened, 1 unstable
 
-test "by default, the nudge is 5 degrees" with scenarios {
-  // This one sits in so shallow a valley that a little more stiffness buys another degree.
-  input = groom_of([
-    `"name": "hook", "mass": 1, "stiffness": STIFFNESS, `
-      + `"points": [[0, 0, 0], [0.3, -0.3, -0.6], [-0.2, -0.7, -0.4], [-0.2, -0.3, 0.5]]`,
-  ])
-
-  (softer, firmer) = (input.replace("STIFFNESS", "0.25805"), input.replace("STIFFNESS", "0.25825"))
-  with_tool(() => {
-    expect run_command("- -o a --nudge 4.5", input: softer).exit_code == 0
-    expect run_command("- -o a", input: softer).exit_code == 1
-    expect run_command("- -o a", input: firmer).exit_code == 0
-    expect run_command("- -o a --nudge 5.5", input: firmer).exit_code == 1
-  })
-}
-
-test "the help gives the defaults that README.md does" with scenarios {
-  with_tool(() => {
-    help = run_command("--help").stdout
-    expect help.contains("turns each tip (5 by default)")
-    expect help.contains("in strand lengths (0.001 by default)")
-  })
-}
-
-test "a lock that survives a small nudge can be flipped by a large one" with scenarios {
-  lock = `"name": "lock", "mass": 8.6e-7, "stiffness": 8e-9, "points": [[0.073, 0.051, -0.013], `
-    + `[0.113, 0.07, -0.017], [0.147, 0.043, -0.011], [0.16, 0.001, -0.007]]`
-  input = groom_of([lock], gravity: none)
-  with_tool(() => {
-    expect run_command("- -o a", input: input).exit_code == 0
-    expect run_command("- -o a --nudge 170", input: input).exit_code == 1
-  })
-}
-
-test "options at the ends of their ranges are accepted" with scenarios {
-  option = each("--nudge 1e-9", "--nudge 179.9", "--tolerance 1e-6", "--tolerance 1e9")
-  with_tool(() => { expect run_command("firm -o a {option}").exit_code == 0 })
-}
-
-test "options out of range exit with 2" with scenarios {
-  option = each("--nudge 0", "--nudge 180", "--nudge nan", "--tolerance 0", "--tolerance -1")
-  with_tool(() => {
-    expect run_command("firm -o a {option}").exit_code == 2
-    expect read_file("a") is none
-  })
-}
-
-test "bad input exits with 2, and leaves an earlier output alone" with scenarios {
-  with_tool(() => {
-    write_file("a", "earlier")
-    expect run_command("x -o a") == refusal(2, `"x": no such file or folder`)
-    expect run_command("x -o firm") == refusal(2, `"x": no such file or folder`)
-    expect run_command("- -o a", input: groom_of([stalk(`"stiffness": -1`)]))
-      == refusal(2, `"strands[0].stiffness": must be more than 0`)
-    expect read_file("a") == "earlier"
-  })
-}
-
-test "an output file isn't corrected twice" with scenarios {
-  with_tool(() => {
-    expect run_command("firm -o a").exit_code == 0
-    expect run_command("a -o b").exit_code == 2
-  })
-}
-
-test "the sculpted groom is never overwritten" with scenarios {
-  with_tool(() => {
-    expect run_command("firm -o ./firm") == refusal(2, "--out is the sculpted groom itself")
-    expect read_file("firm") == firm_groom
-  })
-}
-
-test "a groom that's piped in, even through a filter, replaces no sculpted groom" with scenarios {
-  input = each(firm_groom, soft_groom)
-  with_tool(() => {
-    expect run_command("- -o firm", input: input)
-      == refusal(2, "--out isn't an earlier output, and may be where the input came from")
-    expect read_file("firm") == firm_groom
-  })
-}
-
-test "a groom that's named or piped in replaces an earlier output, or an empty file"
-    with scenarios {
-  source = each("firm", "-")
-  earlier = each("", stalk_output("stable", `"stiffness":3`), `{"gravity":[0,-1,0],"strands":[]}`)
-  with_tool(() => {
-    write_file("a", earlier)
-    expect run_command("{source} -o a", input: firm_groom).exit_code == 0
-    expect read_file("a") == stalk_output("stable", `"stiffness":2`)
-  })
-}
-
-// Whatever a filter was given, it can turn into a valid groom.
-test "however its groom is given, a run destroys nothing that the command didn't write" (
-  extra: Text,
-  position: u16,
-) with scenarios {
-  original = each("x", firm_groom)
-  cut = Int(position) % (original.size + 1)
-  sculpted = original[..cut] + extra + original[cut..]
-  with_tool(() => {
-    write_file("a", sculpted)
-    expect run_command("- -o a", input: firm_groom).exit_code == 2
-    expect run_command("firm -o a").exit_code == 2
-    expect read_file("a") == sculpted
-  })
-}
-
-const crop_groom = groom_of(
-  [`"name": "crop", "points": [[0, 0, 0], [0.02, 0.01, 0]], "mass": 1.5e-7, "stiffness": 8e-9`],
-  gravity: none,
-)
-
-const brow_groom = groom_of(
-  [`"name": "brow", "points": [[0, 0, 0], [0.01, 0, 0]], "mass": 6e-8, "stiffness": 8e-9`],
-  gravity: none,
-)
-
-test "a named groom doesn't replace another" with scenarios {
-  with_tool(() => {
-    write_file("a.json", crop_groom)
-    write_file("b.json", brow_groom)
-    expect run_command("a.json --out b.json")
-      == refusal(2, "--out has to be new, empty or an earlier output")
-    expect run_command("b.json --out rest.json") == one_stable
-  })
-}
-
-test "a groom that has become --out by the time of writing isn't replaced"
-    with Fs, Disk, FileInfo, FileControl = system.FakeDisk.new() {
-  Fs.files["a"] = copy brow_groom.bytes
-  expect write_groom("a", CorrectedGroom { gravity: samples.down, strands: [] }) fails :bad_input(_)
-  expect io.read("a") == brow_groom.bytes
-}
-
-test "an output that can't be written exits with 3" with scenarios {
-  with_tool(() => {
-    expect run_command("firm -o missing/a") == refusal(3, `"missing/a": no such file or folder`)
-
-    write_file("a.json", crop_groom)
-    expect run_command("a.json --out nowhere/rest.json")
-      == refusal(3, `"nowhere/rest.json": no such file or folder`)
-  })
-}
-
-test "a bad groom exits with 2, even if --out has no folder" with scenarios {
-  with_tool(() => {
-    expect run_command("- -o missing/a", input: "[]").exit_code == 2
-  })
-}
-
-test "a piped groom doesn't replace a file that can't be checked" with scenarios {
-  with_tool(() => {
-    main_host().edit_disk(disk => { disk.denied = ["firm"] })
-    expect run_command("- -o firm", input: soft_groom) == refusal(3, `"firm": access is denied`)
+      """
+    expect run_command("soft -o a") == CommandResult { exit_code: 1, stdout }
+    expect read_file("a") == stalk_output("unstable", `"stiffness":0.5,"needed_stiffness":1.11`)
   })
 }
 
@@ -273,10 +102,52 @@ test "one unstable strand is listed and exits with 1, wherever it is in the file
   })
 }
 
-test "whatever fails, the output is the old file or the new one" with scenarios {
+// Bad input.
+
+test "bad input exits with 2, and leaves an earlier output alone" with scenarios {
   with_tool(() => {
-    write_file("a", stalk_output("stable", `"stiffness":3`))
-    check_all_or_nothing("firm -o a")
+    write_file("a", "earlier")
+    expect run_command("x -o a") == refusal(2, `"x": no such file or folder`)
+    expect run_command("x -o firm") == refusal(2, `"x": no such file or folder`)
+    expect run_command("- -o a", input: groom_of([stalk(`"stiffness": -1`)]))
+      == refusal(2, `"strands[0].stiffness": must be more than 0`)
+    expect read_file("a") == "earlier"
+  })
+}
+
+test "an output file isn't corrected twice" with scenarios {
+  with_tool(() => {
+    expect run_command("firm -o a").exit_code == 0
+    expect run_command("a -o b").exit_code == 2
+  })
+}
+
+test "a strand that's too short for the groom's pins is refused" with scenarios {
+  strands: List<Text> = [
+    `"name": "long", "points": [[0, 0, 0], [0, 1, 0], [0, 2, 0], [0, 3, 0]], `
+      + `"point_masses": [0, 1, 1, 1], "stiffness": 9`,
+    `"name": "short", "points": [[0, 0, 0], [0, 1, 0]], "point_masses": [0, 1], "stiffness": 9`,
+  ]
+
+  with_tool(() => {
+    write_file("groom", groom_of(strands, pinned_points: 3))
+    expect run_command("groom --out a") == refusal(
+      2,
+      `"strands[1]": needs the groom's pinned_points to be from 1 to its number of points`,
+    )
+    expect read_file("a") is none
+  })
+}
+
+test "a list that's too long, or is above its limit, exits with 2" with scenarios {
+  (fields, reason) = each(
+    (`"stiffness": [3, 3, 3]`, "needs a stiffness for each point but the tip"),
+    (`"stiffness": [3, 4], "max_stiffness": [9, 3.5]`, "has a stiffness above its max_stiffness"),
+  )
+
+  with_tool(() => {
+    write_file("groom", groom_of([column(`"name": "bad", ` + fields)]))
+    expect run_command("groom --out a") == refusal(2, `"strands[0]": ` + reason)
   })
 }
 
@@ -292,6 +163,8 @@ test "damaged input is refused or solved, and doesn't hang" (position: u16, new_
   )
   expect count == sculpted.strands.size
 }
+
+// Pins, and a stiffness for each joint.
 
 test "strands take the groom's pins or their own, which are written if above 1" with scenarios {
   strands = [
@@ -310,23 +183,6 @@ test "strands take the groom's pins or their own, which are written if above 1" 
       """
     expect run_command("groom --out a") == CommandResult { stdout }
     expect written_groom().strands.map(strand => strand.pinned_points) == [2, none, 3]
-  })
-}
-
-test "a strand that's too short for the groom's pins is refused" with scenarios {
-  strands: List<Text> = [
-    `"name": "long", "points": [[0, 0, 0], [0, 1, 0], [0, 2, 0], [0, 3, 0]], `
-      + `"point_masses": [0, 1, 1, 1], "stiffness": 9`,
-    `"name": "short", "points": [[0, 0, 0], [0, 1, 0]], "point_masses": [0, 1], "stiffness": 9`,
-  ]
-
-  with_tool(() => {
-    write_file("groom", groom_of(strands, pinned_points: 3))
-    expect run_command("groom --out a") == refusal(
-      2,
-      `"strands[1]": needs the groom's pinned_points to be from 1 to its number of points`,
-    )
-    expect read_file("a") is none
   })
 }
 
@@ -382,17 +238,135 @@ test "a joint that can't bend keeps its stiffness, and is left out of the list" 
   })
 }
 
-test "a list that's too long, or is above its limit, exits with 2" with scenarios {
-  (fields, reason) = each(
-    (`"stiffness": [3, 3, 3]`, "needs a stiffness for each point but the tip"),
-    (`"stiffness": [3, 4], "max_stiffness": [9, 3.5]`, "has a stiffness above its max_stiffness"),
-  )
+test "a wisp with a limp and weightless tip is stable" with scenarios {
+  (tip, limit) = each(("1e-21", ""), ("1e-30", `"max_stiffness": 4e-8, `))
+  wisp = `"name": "wisp", "point_masses": [1.6e-7, 4.9e-7, 0], `
+    + "\"stiffness\": [8e-9, {tip}], {limit}"
+    + `"points": [[0, 0, 0], [0.04, 0.03, 0], [0.08, 0.03, 0]]`
+  expected = `{"gravity":[0,-9.81,0],"strands":[{"name":"wisp","status":"stable",`
+    + "\"point_masses\":[1.6e-7,4.9e-7,0],\"stiffness\":[8e-9,{tip}],"
+    + `"rest_points":[[0,0,0],[0.016033,0.04736,0],[0.049027,0.069974,0]]}]}`
+  check_rounded(groom_of([wisp], gravity: none), 6, expected)
+}
 
+// Curls, which have several shapes to settle in.
+
+test "a coil that falls in air below 3.65e-8 gets more than that, or is flagged" with scenarios {
+  coil = `"name": "coil", "mass": 1.31e-6, "stiffness": 8e-9, "points": [[0.0276, 0, 0], `
+    + `[-0.0003, -0.0091, 0.0276], [-0.0275, -0.0182, -0.0005], [0.0008, -0.0274, -0.0275], `
+    + `[0.0275, -0.0365, 0.001], [-0.0013, -0.0456, 0.0275]], `
+    + `"max_stiffness": [LIMIT, LIMIT, 8e-9, 8e-9, 8e-9]`
+  input = groom_of([coil], gravity: none)
   with_tool(() => {
-    write_file("groom", groom_of([column(`"name": "bad", ` + fields)]))
-    expect run_command("groom --out a") == refusal(2, `"strands[0]": ` + reason)
+    expect list_for(input.replace("LIMIT", "3.9e-8")) == """
+      index  strand  status     stiffness  limit         needs
+          0  coil    stiffened  8e-9       8e-9..3.9e-8  8e-9..3.9e-8
+      1 strand: 0 stable, 1 stiffened, 0 unstable
+
+      """
+    expect list_for(input.replace("LIMIT", "3.5e-8"), exit_code: 1).contains("coil    unstable")
   })
 }
+
+test "a ringlet that only just falls is stiffened, or is flagged" with scenarios {
+  ringlet = `"name": "ringlet", "mass": 1.7e-6, "stiffness": 1.68e-8, "points": [[0.0326, 0, 0], `
+    + `[0.002, -0.0246, -0.0326], [-0.0324, -0.0492, -0.0039], [-0.0058, -0.0739, 0.0321], `
+    + `[0.0317, -0.0985, 0.0077], [0.0096, -0.1231, -0.0312]]`
+  with_tool(() => {
+    expect list_for(groom_of([ringlet + `, "max_stiffness": 1.75e-8`], gravity: none)) == """
+      index  strand   status     stiffness  limit    needs
+          0  ringlet  stiffened  1.68e-8    1.75e-8  1.75e-8
+      1 strand: 0 stable, 1 stiffened, 0 unstable
+
+      """
+    expect list_for(groom_of([ringlet], gravity: none), exit_code: 1).contains("ringlet  unstable")
+  })
+}
+
+test "a spiral gets the least factor that holds, even if it fails at its limit" with scenarios {
+  spiral = `"name": "spiral", "mass": 1.81e-6, "points": [[0.0242, 0, 0], `
+    + `[0.0048, -0.0256, 0.0237], [-0.0223, -0.0511, 0.0095], [-0.0137, -0.0767, -0.0199], `
+    + `[0.0168, -0.1023, -0.0174], [0.0204, -0.1278, 0.0129], [-0.0086, -0.1534, 0.0226], `
+    + `[-0.0239, -0.1789, -0.0039]], "stiffness": [8e-9, 8e-9, 8e-9, 8e-9, 8e-9, 8e-9, 1.1e-8], `
+    + `"max_stiffness": [SCALP, 8e-9, 8e-9, 8e-9, 8e-9, 8e-9, 1.1e-8]`
+  input = groom_of([spiral], gravity: none)
+  with_tool(() => {
+    expect list_for(input.replace("SCALP", "1.6e-8")).contains("spiral  stiffened")
+    expect written_groom().strands[0].stiffness.at(0).is_near(9.7e-9, 0.15e-9)
+
+    expect list_for(input.replace("SCALP", "4e-8")) == """
+      index  strand  status     stiffness     limit       needs
+          0  spiral  stiffened  8e-9..1.1e-8  8e-9..4e-8  8e-9..1.1e-8
+      1 strand: 0 stable, 1 stiffened, 0 unstable
+
+      """
+    expect written_groom().strands[0].stiffness.at(0).is_near(9.7e-9, 0.15e-9)
+  })
+}
+
+// --nudge and --tolerance.
+
+test "the tolerance is an option" with scenarios {
+  with_tool(() => { expect run_command("soft -o a --tolerance 2").exit_code == 0 })
+}
+
+test "by default, a point may settle a thousandth of the strand's length away" with scenarios {
+  // A stalk with stiffness k leans until k * angle = sin(angle): here by 0.00097 and by 0.00104.
+  with_tool(() => {
+    expect run_command("- -o a", input: groom_of([stalk(`"stiffness": 0.999999843`)])).exit_code
+      == 0
+    expect run_command("- -o a", input: groom_of([stalk(`"stiffness": 0.99999982`)])).exit_code == 1
+  })
+}
+
+test "by default, the nudge is 5 degrees" with scenarios {
+  // This one sits in so shallow a valley that a little more stiffness buys another degree.
+  input = groom_of([
+    `"name": "hook", "mass": 1, "stiffness": STIFFNESS, `
+      + `"points": [[0, 0, 0], [0.3, -0.3, -0.6], [-0.2, -0.7, -0.4], [-0.2, -0.3, 0.5]]`,
+  ])
+
+  (softer, firmer) = (input.replace("STIFFNESS", "0.25805"), input.replace("STIFFNESS", "0.25825"))
+  with_tool(() => {
+    expect run_command("- -o a --nudge 4.5", input: softer).exit_code == 0
+    expect run_command("- -o a", input: softer).exit_code == 1
+    expect run_command("- -o a", input: firmer).exit_code == 0
+    expect run_command("- -o a --nudge 5.5", input: firmer).exit_code == 1
+  })
+}
+
+test "a lock that survives a small nudge can be flipped by a large one" with scenarios {
+  lock = `"name": "lock", "mass": 8.6e-7, "stiffness": 8e-9, "points": [[0.073, 0.051, -0.013], `
+    + `[0.113, 0.07, -0.017], [0.147, 0.043, -0.011], [0.16, 0.001, -0.007]]`
+  input = groom_of([lock], gravity: none)
+  with_tool(() => {
+    expect run_command("- -o a", input: input).exit_code == 0
+    expect run_command("- -o a --nudge 170", input: input).exit_code == 1
+  })
+}
+
+test "options at the ends of their ranges are accepted" with scenarios {
+  option = each("--nudge 1e-9", "--nudge 179.9", "--tolerance 1e-6", "--tolerance 1e9")
+  with_tool(() => { expect run_command("firm -o a {option}").exit_code == 0 })
+}
+
+test "options out of range exit with 2" with scenarios {
+  option = each("--nudge 0", "--nudge 180", "--nudge nan", "--tolerance 0", "--tolerance -1")
+  with_tool(() => {
+    expect run_command("firm -o a {option}").exit_code == 2
+    expect read_file("a") is none
+  })
+}
+
+test "the help gives the defaults that README.md does" with scenarios {
+  with_tool(() => {
+    help = run_command("--help").stdout
+    expect help.contains("turns each tip (5 by default)")
+    expect help.contains("in strand lengths (0.001 by default)")
+  })
+}
+
+// --decimals.
 
 test "--decimals rounds the rest points" with scenarios {
   expected = `{"gravity":[0,-1,0],"strands":[{"name":"fringe","status":"stable",`
@@ -489,68 +463,4 @@ test "any other --decimals exits with 2, and writes nothing" with scenarios {
     expect refused.exit_code == 2 and refused.stdout == "" and refused.stderr.contains("--decimals")
     expect read_file("a") is none
   })
-}
-
-test "a coil that falls in air below 3.65e-8 gets more than that, or is flagged" with scenarios {
-  coil = `"name": "coil", "mass": 1.31e-6, "stiffness": 8e-9, "points": [[0.0276, 0, 0], `
-    + `[-0.0003, -0.0091, 0.0276], [-0.0275, -0.0182, -0.0005], [0.0008, -0.0274, -0.0275], `
-    + `[0.0275, -0.0365, 0.001], [-0.0013, -0.0456, 0.0275]], `
-    + `"max_stiffness": [LIMIT, LIMIT, 8e-9, 8e-9, 8e-9]`
-  input = groom_of([coil], gravity: none)
-  with_tool(() => {
-    expect list_for(input.replace("LIMIT", "3.9e-8")) == """
-      index  strand  status     stiffness  limit         needs
-          0  coil    stiffened  8e-9       8e-9..3.9e-8  8e-9..3.9e-8
-      1 strand: 0 stable, 1 stiffened, 0 unstable
-
-      """
-    expect list_for(input.replace("LIMIT", "3.5e-8"), exit_code: 1).contains("coil    unstable")
-  })
-}
-
-test "a ringlet that only just falls is stiffened, or is flagged" with scenarios {
-  ringlet = `"name": "ringlet", "mass": 1.7e-6, "stiffness": 1.68e-8, "points": [[0.0326, 0, 0], `
-    + `[0.002, -0.0246, -0.0326], [-0.0324, -0.0492, -0.0039], [-0.0058, -0.0739, 0.0321], `
-    + `[0.0317, -0.0985, 0.0077], [0.0096, -0.1231, -0.0312]]`
-  with_tool(() => {
-    expect list_for(groom_of([ringlet + `, "max_stiffness": 1.75e-8`], gravity: none)) == """
-      index  strand   status     stiffness  limit    needs
-          0  ringlet  stiffened  1.68e-8    1.75e-8  1.75e-8
-      1 strand: 0 stable, 1 stiffened, 0 unstable
-
-      """
-    expect list_for(groom_of([ringlet], gravity: none), exit_code: 1).contains("ringlet  unstable")
-  })
-}
-
-test "a spiral gets the least factor that holds, even if it fails at its limit" with scenarios {
-  spiral = `"name": "spiral", "mass": 1.81e-6, "points": [[0.0242, 0, 0], `
-    + `[0.0048, -0.0256, 0.0237], [-0.0223, -0.0511, 0.0095], [-0.0137, -0.0767, -0.0199], `
-    + `[0.0168, -0.1023, -0.0174], [0.0204, -0.1278, 0.0129], [-0.0086, -0.1534, 0.0226], `
-    + `[-0.0239, -0.1789, -0.0039]], "stiffness": [8e-9, 8e-9, 8e-9, 8e-9, 8e-9, 8e-9, 1.1e-8], `
-    + `"max_stiffness": [SCALP, 8e-9, 8e-9, 8e-9, 8e-9, 8e-9, 1.1e-8]`
-  input = groom_of([spiral], gravity: none)
-  with_tool(() => {
-    expect list_for(input.replace("SCALP", "1.6e-8")).contains("spiral  stiffened")
-    expect written_groom().strands[0].stiffness.at(0).is_near(9.7e-9, 0.15e-9)
-
-    expect list_for(input.replace("SCALP", "4e-8")) == """
-      index  strand  status     stiffness     limit       needs
-          0  spiral  stiffened  8e-9..1.1e-8  8e-9..4e-8  8e-9..1.1e-8
-      1 strand: 0 stable, 1 stiffened, 0 unstable
-
-      """
-    expect written_groom().strands[0].stiffness.at(0).is_near(9.7e-9, 0.15e-9)
-  })
-}
-
-test "a wisp with a limp and weightless tip is stable" with scenarios {
-  (tip, limit) = each(("1e-21", ""), ("1e-30", `"max_stiffness": 4e-8, `))
-  wisp = `"name": "wisp", "point_masses": [1.6e-7, 4.9e-7, 0], `
-    + "\"stiffness\": [8e-9, {tip}], {limit}"
-    + `"points": [[0, 0, 0], [0.04, 0.03, 0], [0.08, 0.03, 0]]`
-  expected = `{"gravity":[0,-9.81,0],"strands":[{"name":"wisp","status":"stable",`
-    + "\"point_masses\":[1.6e-7,4.9e-7,0],\"stiffness\":[8e-9,{tip}],"
-    + `"rest_points":[[0,0,0],[0.016033,0.04736,0],[0.049027,0.069974,0]]}]}`
-  check_rounded(groom_of([wisp], gravity: none), 6, expected)
 }
