@@ -102,6 +102,24 @@ test "one unstable strand is listed and exits with 1, wherever it is in the file
   })
 }
 
+test "strands that share a name are both listed, even if one's need is unknown" with scenarios {
+  input = groom_of([
+    `"name": "twin", "points": [[0, 0, 0], [0, 1, 0]], "point_masses": [0, 1], `
+      + `"stiffness": 0.4, "max_stiffness": 0.52`,
+    `"name": "twin", "points": [[0, 0, 0], [100, 0, 0]], "mass": 1e+308, "stiffness": 1`,
+  ])
+
+  with_tool(() => {
+    expect list_for(input, exit_code: 1) == """
+      index  strand  status     stiffness  limit  needs
+          0  twin    stiffened  0.4        0.52   0.52
+          1  twin    unstable   1          1      unknown
+      2 strands: 0 stable, 1 stiffened, 1 unstable
+
+      """
+  })
+}
+
 // Bad input.
 
 test "bad input exits with 2, and leaves an earlier output alone" with scenarios {
@@ -118,7 +136,9 @@ test "bad input exits with 2, and leaves an earlier output alone" with scenarios
 test "an output file isn't corrected twice" with scenarios {
   with_tool(() => {
     expect run_command("firm -o a").exit_code == 0
-    expect run_command("a -o b").exit_code == 2
+    refused = run_command("a -o b")
+    expect refused.exit_code == 2 and refused.stdout == "" and refused.stderr.contains("strands[0]")
+    expect read_file("a") == stalk_output("stable", `"stiffness":2`) and read_file("b") is none
   })
 }
 
@@ -345,6 +365,25 @@ test "a lock that survives a small nudge can be flipped by a large one" with sce
   })
 }
 
+test "a strand that leans within the tolerance is stable, and one beyond it isn't" with scenarios {
+  upright = `"points": [[0, 0, 0], [0, 1, 0]], "point_masses": [0, 1], `
+  input = groom_of([
+    upright + `"name": "leans", "stiffness": 0.49`,
+    upright + `"name": "droops", "stiffness": 0.48, "max_stiffness": 0.49`,
+  ])
+
+  stdout = """
+    index  strand  status     stiffness  limit  needs
+        1  droops  stiffened  0.48       0.49   0.49
+    2 strands: 1 stable, 1 stiffened, 0 unstable
+
+    """
+  with_tool(() => {
+    expect run_command("- -o a --nudge 10 --tolerance 0.4", input: input)
+      == CommandResult { stdout }
+  })
+}
+
 test "options at the ends of their ranges are accepted" with scenarios {
   option = each("--nudge 1e-9", "--nudge 179.9", "--tolerance 1e-6", "--tolerance 1e9")
   with_tool(() => { expect run_command("firm -o a {option}").exit_code == 0 })
@@ -446,6 +485,25 @@ test "a strand keeps its digits unless the tolerance allows for its rounding" wi
 
     expect run_command("- -o a --decimals 1 --tolerance 0.1", input: input) == one_stable
     expect written_groom().strands[0].rest_points[2..] == [[1.9, 0.5, 0.0], [2.4, 1.3, 0.0]]
+  })
+}
+
+test "--decimals rounds one strand though another has to keep its digits" with scenarios {
+  input = groom_of([
+    `"name": "tail", "points": [[0.125, 0, 0], [0.125, -100.125, 0], [0.125, -200.125, 0]], `
+      + `"mass": 0, "stiffness": 1, "pinned_points": 2`,
+    `"name": "stub", "points": [[0, 0, 0], [0.0625, 0, 0]], "mass": 0, "stiffness": 1`,
+  ])
+
+  expected = `{"gravity":[0,-1,0],"strands":[{"name":"tail","status":"stable","mass":0,`
+    + `"pinned_points":2,"stiffness":1,`
+    + `"rest_points":[[0.125,0,0],[0.125,-100.125,0],[0.13,-200.13,0]]},`
+    + `{"name":"stub","status":"stable","mass":0,"stiffness":1,`
+    + `"rest_points":[[0,0,0],[0.0625,0,0]]}]}`
+  stdout = "2 strands: 2 stable, 0 stiffened, 0 unstable\n"
+  with_tool(() => {
+    expect run_command("- --out a --decimals 2", input: input) == CommandResult { stdout }
+    expect read_file("a") == expected + "\n"
   })
 }
 

@@ -1,3 +1,4 @@
+// The simulated disk has no /dev/stdout, so test/run.sh tries the standard streams.
 import system
 import server/scenarios { check_all_or_nothing, main_host, read_file, run_command, write_file }
 import ./groom_files { firm_groom, groom_of, soft_groom, stalk_output }
@@ -85,6 +86,15 @@ test "an output that can't be written exits with 3" with scenarios {
     write_file("a.json", crop_groom)
     expect run_command("a.json --out nowhere/rest.json")
       == refusal(3, `"nowhere/rest.json": no such file or folder`)
+  })
+}
+
+test "an output that's a folder exits with 3, and keeps what's in it" with scenarios {
+  earlier = stalk_output("stable", `"stiffness":2`)
+  with_tool(() => {
+    write_file("shots/rest.json", earlier)
+    expect run_command("firm --out shots") == refusal(3, `"shots": it's a folder`)
+    expect read_file("shots/rest.json") == earlier and read_file("firm") == firm_groom
   })
 }
 

@@ -22,6 +22,13 @@ echo '{"strands": []}' > in
 expect_exit 0 "$PROGRAM" in -o rest.json
 expect_text rest.json '"strands":[]'
 
+# Standard output gets the JSON, and then the list.
+expect_exit 0 "$PROGRAM" in --out /dev/stdout
+cmp out - <<'END'
+{"gravity":[0,-9.81,0],"strands":[]}
+0 strands: 0 stable, 0 stiffened, 0 unstable
+END
+
 ln -s in link
 expect_exit 2 "$PROGRAM" in -o link
 expect_exit 2 "$PROGRAM" link -o in
