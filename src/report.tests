@@ -1,14 +1,5 @@
-import ./groom { Mass, Stiffness }
-import ./samples { down, pinned, straight, up, usual }
-
-// It stands if its stiffness is over a quarter.
-fn spike(name: Str, stiffness: F64, limit: Stiffness? = none) -> Strand {
-  Strand {
-    ..straight(up, 1, stiffness),
-    name,
-    max_stiffness: limit.map(most => PerJoint.uniform(most)),
-  }
-}
+import ./groom { Mass }
+import ./samples { down, pinned, spike, straight, usual }
 
 fn list_of(strands: [Strand]) -> Text {
   sculpted = Groom { gravity: down, strands }
@@ -17,9 +8,9 @@ fn list_of(strands: [Strand]) -> Text {
 
 test "just the strands that need stiffening are listed, in order" {
   strands = [
-    spike("soft", 1e-9, limit: 0.2),
-    spike("firm", 1.0),
-    spike("soft", 0.125, limit: 0.26),
+    Strand { ..spike(1e-9), name: "soft", max_stiffness: :uniform(0.2) },
+    spike(1.0),
+    Strand { ..spike(0.125), name: "soft", max_stiffness: :uniform(0.26) },
     Strand { ..straight([0.0, 100.0, 0.0], 1, 1.0), name: "heavy", mass: 1e308 },
   ]
 
@@ -35,11 +26,11 @@ test "just the strands that need stiffening are listed, in order" {
 
 test "with nothing to list, there's only the count" {
   expect list_of([]) == "0 strands: 0 stable, 0 stiffened, 0 unstable\n"
-  expect list_of([spike("firm", 1.0)]) == "1 strand: 1 stable, 0 stiffened, 0 unstable\n"
+  expect list_of([spike(1.0)]) == "1 strand: 1 stable, 0 stiffened, 0 unstable\n"
 }
 
 test "a name can't add a line or control the terminal" {
-  listed = list_of([spike("a\nb\u{1b}[2J", 0.1)])
+  listed = list_of([Strand { ..spike(0.1), name: "a\nb\u{1b}[2J" }])
   expect listed.lines().size == 3 and not listed.contains("\u{1b}")
 }
 

@@ -6,6 +6,7 @@ import vectors { vec3 }
 import extra/space { Mat3 }
 import ./groom { PerJoint, Point, Stiffness, Strand, Vector }
 import ./stability { Conditions }
+import ./tridiagonal { Row }
 
 pub const down: Point = [0.0, -1.0, 0.0]
 pub const up: Point = [0.0, 1.0, 0.0]
@@ -19,13 +20,31 @@ pub fn straight(direction: Point, segment_count: Size, stiffness: Stiffness) -> 
   Strand { name: "straight", points, mass: 1.0, stiffness: :uniform(stiffness) }
 }
 
+// One upright segment, which stands if its stiffness is over a quarter.
+pub fn spike(stiffness: Stiffness) -> Strand { straight(up, 1, stiffness) }
+
 pub fn random_vector(edit rng: random.Rng) -> Vector {
   vec3(rng.normal(), rng.normal(), rng.normal())
 }
 
-pub fn random_matrix(edit rng: random.Rng) -> Mat3<F64> {
+fn random_matrix(edit rng: random.Rng) -> Mat3<F64> {
   Mat3 { x: random_vector(edit rng), y: random_vector(edit rng), z: random_vector(edit rng) }
 }
+
+// A symmetric system of up to five rows.
+pub fn random_rows(edit rng: random.Rng) -> List<Row> {
+  var rows = List<Row>()
+  for _ in 0..rng.below(6) {
+    half = random_matrix(edit rng)
+    own = half + half.transpose()
+    rows.push(Row { own, next: random_matrix(edit rng), right_side: random_vector(edit rng) })
+  }
+
+  rows
+}
+
+// Adding this along the diagonal makes any such system positive definite.
+pub const ample_shift = 50.0
 
 // A strand that wanders in three dimensions from a random root, with uneven segments.
 pub fn curly(seed: u16, stiffness: Stiffness) -> Strand {
@@ -58,16 +77,48 @@ pub fn ringlet(seed: u8, stiffness: Stiffness) -> Strand {
   Strand { name: "ringlet {seed}", points, mass: 1.0, stiffness: :uniform(stiffness) }
 }
 
+// A hanging helix. From each point to the next, it turns by `turn` radians and drops by `drop`
+// radii. Its radius is 1 / `shrink`.
+fn helix(point_count: Size, turn: F64, drop: F64, shrink: F64) -> List<Point> {
+  List.filled_by(point_count, i => {
+    angle = turn * F64(i)
+    groom.point_of(vec3(angle.cos(), -drop * F64(i), angle.sin()) / shrink)
+  })
+}
+
 // A hanging coil of a few points, with about a quarter of a turn from each to the next.
 pub fn coil(seed: u8, stiffness: Stiffness) -> Strand {
   var rng = random.new(seed)
-  (turn, drop) = (1.3 + 0.4 * rng.float(), 0.3 + 0.6 * rng.float())
-  points: List<Point> = List.filled_by(6, i => {
-    angle = turn * F64(i)
-    groom.point_of(vec3(angle.cos(), -drop * F64(i), angle.sin()) / 7.5)
-  })
-
+  points = helix(6, turn: 1.3 + 0.4 * rng.float(), drop: 0.3 + 0.6 * rng.float(), shrink: 7.5)
   Strand { name: "coil {seed}", points, mass: 1.0, stiffness: :uniform(stiffness) }
+}
+
+// A steeper coil, with room to stiffen only at the scalp. Many of these hold with a little more
+// stiffness there, and fall again with a lot more.
+pub fn spiral(seed: u8) -> Strand {
+  var rng = random.new(seed)
+  points = helix(8, turn: 1.33 + 0.08 * rng.float(), drop: 1.0 + 0.1 * rng.float(), shrink: 11.5)
+  own = 0.0055 + 0.0005 * rng.float()
+  limits: List<Stiffness> = [own * (1.5 + 8.0 * rng.float())] + List.filled(6, own)
+  Strand {
+    name: "spiral {seed}",
+    points,
+    mass: 1.0,
+    stiffness: :uniform(own),
+    max_stiffness: :listed(limits),
+  }
+}
+
+// Flat hair that leaves the scalp at an angle to the vertical, in radians, and soon hangs straight.
+pub fn bent_hair(root_angle: F64, segment_count: Size, stiffness: Stiffness) -> Strand {
+  var points: List<Point> = [[0.0, 0.0, 0.0]], position = vec3(0.0, 0.0, 0.0)
+  for i in 0..segment_count {
+    angle = root_angle * (-0.5 - F64(i)).exp()
+    position += vec3(angle.sin(), -angle.cos(), 0.0) / F64(segment_count)
+    points.push(groom.point_of(position))
+  }
+
+  Strand { name: "bent", points, mass: 1.0, stiffness: :uniform(stiffness) }
 }
 
 pub fn pinned(count: Int, take strand: Strand) -> Strand {

@@ -3,7 +3,7 @@ import extra/space { Quat }
 import ./groom { Point, Strand }
 import ./model
 import ./rest as unloaded
-import ./samples { are_near, curly, down, sideways, straight, up }
+import ./samples { are_near, bent_hair, curly, down, sideways, spike, straight, up }
 
 // Takes the strand's points as its rest shape, tilts it about z, and lets it go.
 fn let_go(strand: Strand, tilt: F64 = 0.0, damping: Damping = :segments) -> List<Point>? {
@@ -42,11 +42,11 @@ test "a strand that's balanced on end doesn't count as settled" {
 
 test "a strand may creep for hundreds of steps, but not for over a thousand" {
   // One segment of stiffness k leans until 4 k angle = sin(angle), which here is at 0.0001.
-  tip = tip_of(straight(up, 1, 0.25 * (1.0 - 0.0001 * 0.0001 / 6.0)), tilt: 0.1)
+  tip = tip_of(spike(0.25 * (1.0 - 0.0001 * 0.0001 / 6.0)), tilt: 0.1)
   expect tip[0].is_near(-0.0001, 3e-6)
 
   // At exactly its buckling load, it's still creeping upright after that many.
-  expect let_go(straight(up, 1, 0.25), tilt: 0.1) is none
+  expect let_go(spike(0.25), tilt: 0.1) is none
 }
 
 test "forces that overflow don't settle" {
@@ -62,14 +62,7 @@ test "only a strand in one upright plane is flat" {
 }
 
 test "rough steps are enough for limp, flat hair that rolls out of its plane" {
-  var points: List<Point> = [[0.0, 0.0, 0.0]], position = vec3(0.0, 0.0, 0.0)
-  for i in 0..16 {
-    angle = (-0.5 - F64(i)).exp()
-    position += vec3(angle.sin(), -angle.cos(), 0.0) / 16.0
-    points.push(groom.point_of(position))
-  }
-
-  strand = Strand { name: "flat", points, mass: 1.0, stiffness: :uniform(0.0008) }
+  strand = bent_hair(1.0, 16, 0.0008)
   shape = unloaded.rest_shape(strand, strand.stiffness, down) else panic("it has no rest shape")
   rest = Rod(strand, shape.points, strand.stiffness, down)
   start = List.filled(16, Quat.from_rotation_vector(vec3(1e-4, 0.0, 0.0)))

@@ -1,6 +1,8 @@
 import ./groom { Mass, Stiffness }
 import ./model
-import ./samples { are_near, curly, down, pinned, ringlet, sideways, straight, uneven, up, usual }
+import ./samples {
+  are_near, bent_hair, curly, down, pinned, ringlet, sideways, spike, straight, uneven, up, usual,
+}
 
 fn holds(strand: Strand, conditions: Conditions = usual) -> Bool {
   stable_rest_points(strand, strand.stiffness, conditions) is not none
@@ -84,7 +86,7 @@ test "a strand is let go within a hundredth of a degree of its rest shape" (seed
 }
 
 test "a strand that's let go upright is tilted enough to topple" {
-  strand = straight(up, 1, 1.0)
+  strand = spike(1.0)
   rod = Rod(strand, strand.points, :uniform(1.0), down)
   expect drift(strand, pose.points_of(rod, released(rod), strand.pins())) > 0.0001
 }
@@ -201,14 +203,7 @@ test "a curl falls the same ways at the end of a long pinned part" {
 
 // Its rest shape loops upward, and takes many steps to fall.
 test "a meter of limp hair that hangs from a bend holds" {
-  var points: List<Point> = [[0.0, 0.0, 0.0]], position = vec3(0.0, 0.0, 0.0)
-  for i in 0..50 {
-    angle = 0.6 * (-0.5 - F64(i)).exp()
-    position += vec3(angle.sin(), -angle.cos(), 0.0) / 50.0
-    points.push(groom.point_of(position))
-  }
-
-  expect holds(Strand { name: "long", points, mass: 6.5e-6 * 9.81, stiffness: :uniform(8e-9) })
+  expect holds(Strand { ..bent_hair(0.6, 50, 8e-9), mass: 6.5e-6 * 9.81 })
 }
 
 test "a column that's pinned to half its height holds eight times Greenhill's load" {
@@ -280,13 +275,28 @@ test "the stiffness of a joint that can't bend changes nothing" (seed: u8) {
     == stable_rest_points(strand, :uniform(0.02), usual)
 }
 
+// What the plain model is given for each of the test's three kinds of drag.
+table ModelDrag | spin: F64 | air: F64 | friction: F64 {
+  through_air   | 0.01      | 1.0      | 0.0
+  on_segments   | 0.1       | 0.0      | 0.0
+  in_joints     | 0.0       | 0.0      | 20.0
+}
+
 // Says whether the plain model, in fine rounds, lets the strand fall into place with every drag.
 fn model_holds(strand: Strand) -> Bool {
   shape = rest.rest_shape(strand, strand.stiffness, down) else return false
-  drags = [(0.01, 1.0, 0.0), (0.1, 0.0, 0.0), (0.0, 0.0, 20.0)]
-  drags.all(((spin, air, friction)) => {
-    masses = strand.mass_at_each_point()
-    sunk = model.sink(shape.points, masses, strand.stiffness, down, 1, spin, air, friction, 0.001)
+  masses = strand.mass_at_each_point()
+  ModelDrag.all.all(drag => {
+    sunk = model.sink(
+      shape.points,
+      masses,
+      strand.stiffness,
+      down,
+      spin: drag.spin,
+      air: drag.air,
+      friction: drag.friction,
+      longest_turn: 0.001,
+    )
     are_near(sunk, strand.points, 0.01)
   })
 }

@@ -1,12 +1,8 @@
-import random
 import ./groom { Mass }
-import ./samples { straight, up, usual }
-
-// This one stands if its stiffness is over a quarter.
-const spike = straight(up, 1, 0.01)
+import ./samples { spike, spiral, straight, usual }
 
 fn stiffness_under(ceiling: Stiffness) -> F64? {
-  stiffen(spike, spike.stiffness, :uniform(ceiling), usual)?.stiffness.at(0)
+  stiffen(spike(0.01), :uniform(0.01), :uniform(ceiling), usual)?.stiffness.at(0)
 }
 
 test "a strand gets 10% to 14% more than it needs, however high the ceiling is" {
@@ -19,7 +15,7 @@ test "the ceiling comes before the headroom" { expect stiffness_under(0.26) == 0
 test "a ceiling that's too low gives nothing" { expect stiffness_under(each(0.01, 0.249)) is none }
 
 test "the search ends among the smallest floats" {
-  lightest = Strand { ..spike, mass: 1e-322 }
+  lightest = Strand { ..spike(0.01), mass: 1e-322 }
   expect stiffen(lightest, :uniform(5e-324), :uniform(1.0), usual) is some(hold)
     and hold.stiffness.at(0) < 1e-320
 }
@@ -58,26 +54,6 @@ expect round_up(0.27501) == 0.276
 expect round_up(1.23e-9) == 1.23e-9
 expect round_up(99_901.0) == 100_000.0
 expect round_up(F64.infinity()) == F64.infinity()
-
-// Many of these hold with a little more stiffness at the scalp, and fall again with a lot more.
-fn spiral(seed: u8) -> Strand {
-  var rng = random.new(seed)
-  (turn, drop) = (1.33 + 0.08 * rng.float(), 1.0 + 0.1 * rng.float())
-  points: List<Point> = List.filled_by(8, i => {
-    angle = turn * F64(i)
-    [angle.cos() / 11.5, -drop * F64(i) / 11.5, angle.sin() / 11.5]
-  })
-
-  own = 0.0055 + 0.0005 * rng.float()
-  limits: List<Stiffness> = [own * (1.5 + 8.0 * rng.float())] + List.filled(6, own)
-  Strand {
-    name: "spiral",
-    points,
-    mass: 1.0,
-    stiffness: :uniform(own),
-    max_stiffness: :listed(limits),
-  }
-}
 
 fn holds_times(factor: F64, strand: Strand) -> Bool {
   limit = strand.stiffness_limit()

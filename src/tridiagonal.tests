@@ -1,19 +1,13 @@
 import random
 import vectors { vec3 }
-import ./samples { random_matrix, random_vector }
+import ./samples { ample_shift, random_rows }
 
 test "the solution meets every equation" (seed: u16) {
-  var rng = random.new(seed), rows = List<Row>()
-  for _ in 0..rng.below(6) {
-    half = random_matrix(edit rng)
-    own = half + half.transpose()
-    rows.push(Row { own, next: random_matrix(edit rng), right_side: random_vector(edit rng) })
-  }
-
-  shift = 50.0  // This is enough to make any such system positive definite.
-  x = solve(rows, shift) else panic("there's no solution")
+  var rng = random.new(seed)
+  rows = random_rows(edit rng)
+  x = solve(rows, ample_shift) else panic("there's no solution")
   for i, row in rows {
-    var left_side = row.own.apply(x[i]) + x[i] * shift
+    var left_side = row.own.apply(x[i]) + x[i] * ample_shift
     if i > 0 { left_side += rows[i - 1].next.transpose().apply(x[i - 1]) }
     if i + 1 < rows.size { left_side += row.next.apply(x[i + 1]) }
     expect (left_side - row.right_side).length() < 1e-13
