@@ -5,6 +5,8 @@ import ./samples {
   are_near, curly, down, pinned, random_vector, ringlet, sideways, straight, uneven, up, usual,
 }
 
+// Statuses.
+
 test "a strand that holds is given its rest shape" {
   strand = Strand { ..straight(sideways, 4, 1.0), max_stiffness: :uniform(5.0) }
   corrected = correct_strand(strand, usual)
@@ -32,12 +34,18 @@ test "each strand is solved by itself, in the groom's gravity" (seeds: [u16; 3])
     == CorrectedGroom { gravity: down, strands: strands.map(s => correct_strand(s, usual)) }
 }
 
-test "the stiffness that an unstable strand is said to need is enough" (seed: u16) {
-  strand = curly(seed, 1e-4)
-  needed = correct_strand(strand, usual).needed_stiffness else panic("it isn't unstable")
-  corrected = correct_strand(Strand { ..strand, max_stiffness: needed }, usual)
-  expect corrected.status == :stiffened and corrected.stiffness.at(0) <= needed.at(0)
+test "a list of equal values gets what the one number does" (seed: u16) {
+  strand = Strand { ..curly(seed, 0.02), max_stiffness: :uniform(0.1) }
+  listed = Strand { ..strand, stiffness: :listed(List.filled(strand.joint_count(), 0.02)) }
+  plain = correct_strand(strand, usual)
+  expect correct_strand(listed, usual) == CorrectedStrand {
+    ..plain,
+    stiffness: :listed(strand.free_joints(plain.stiffness)),
+    needed_stiffness: plain.needed_stiffness.map(s => PerJoint.listed(strand.free_joints(s))),
+  }
 }
+
+// What's written, against the plain model and the textbooks.
 
 test "the plain model holds a stiffened strand in its sculpted shape" {
   strand = Strand {
@@ -85,44 +93,6 @@ test "what's written balances in the sculpted shape, for any masses, size and gr
   if is_soft { return }
   hung = model.hang(rest, kept_masses, corrected.stiffness, written.gravity)
   expect corrected.status == :stable and are_near(hung, points, size * 1e-9)
-}
-
-test "no stiffness is advised if none would do" {
-  // This one's weight overflows.
-  strand = Strand { ..straight(sideways, 2, 1.0), mass: 1e308 }
-  corrected = correct_strand(strand, Conditions { ..usual, gravity: [0.0, -1e308, 0.0] })
-  expect corrected.status == :unstable and corrected.needed_stiffness is none
-}
-
-type Magnitude = Int where -323 <= it <= 307
-
-test "numbers of any size give finite points, and a stiffness within the limit" (
-  seed: u16,
-  size: Magnitude,
-  mass: Magnitude,
-  gravity: Magnitude,
-  stiffness: Magnitude,
-  limit: Magnitude,
-) {
-  power = F64.from_decimal(1, size)
-  points = curly(seed, 1.0).points.map(point => groom.point_of(groom.vector_of(point) * power))
-  length = groom.length_of(points)
-  if length == 0.0 or not length.is_finite() { return }  // The reader refuses these.
-  strand = Strand {
-    name: "odd",
-    points,
-    mass: F64.from_decimal(1, mass),
-    stiffness: :uniform(F64.from_decimal(1, min(stiffness, limit))),
-    max_stiffness: :uniform(F64.from_decimal(1, max(stiffness, limit))),
-  }
-
-  corrected = correct_strand(strand, Conditions {
-    ..usual,
-    gravity: [0.0, F64.from_decimal(-1, gravity), 0.0],
-  })
-
-  expect corrected.rest_points.all(point => groom.vector_of(point).is_finite())
-  expect strand.stiffness.at(0) <= corrected.stiffness.at(0) <= strand.stiffness_limit().at(0)
 }
 
 test "a bead on a weightless strand is raised by its sag, P L^3 / 3 EI, and its masses are kept" {
@@ -182,15 +152,20 @@ test "a pinned curl falls into its sculpted shape, with the pins that are writte
   expect are_near(hung, strand.points, 1e-9) and are_near(sunk, strand.points, 1e-3)
 }
 
-test "a list of equal values gets what the one number does" (seed: u16) {
-  strand = Strand { ..curly(seed, 0.02), max_stiffness: :uniform(0.1) }
-  listed = Strand { ..strand, stiffness: :listed(List.filled(strand.joint_count(), 0.02)) }
-  plain = correct_strand(strand, usual)
-  expect correct_strand(listed, usual) == CorrectedStrand {
-    ..plain,
-    stiffness: :listed(strand.free_joints(plain.stiffness)),
-    needed_stiffness: plain.needed_stiffness.map(s => PerJoint.listed(strand.free_joints(s))),
-  }
+// The stiffness that a flagged strand needs.
+
+test "the stiffness that an unstable strand is said to need is enough" (seed: u16) {
+  strand = curly(seed, 1e-4)
+  needed = correct_strand(strand, usual).needed_stiffness else panic("it isn't unstable")
+  corrected = correct_strand(Strand { ..strand, max_stiffness: needed }, usual)
+  expect corrected.status == :stiffened and corrected.stiffness.at(0) <= needed.at(0)
+}
+
+test "no stiffness is advised if none would do" {
+  // This one's weight overflows.
+  strand = Strand { ..straight(sideways, 2, 1.0), mass: 1e308 }
+  corrected = correct_strand(strand, Conditions { ..usual, gravity: [0.0, -1e308, 0.0] })
+  expect corrected.status == :unstable and corrected.needed_stiffness is none
 }
 
 fn check_advice_for_uneven_curl(seed: u8) {
@@ -226,6 +201,39 @@ test "a flagged strand needs its limits times one factor, and holds when it's gi
 
 test "a curl holds with its weakest joints at their limits, and under 2% to spare" {
   check_advice_for_uneven_curl(each(65, 150))
+}
+
+// Extreme numbers, and weightless joints.
+
+type Magnitude = Int where -323 <= it <= 307
+
+test "numbers of any size give finite points, and a stiffness within the limit" (
+  seed: u16,
+  size: Magnitude,
+  mass: Magnitude,
+  gravity: Magnitude,
+  stiffness: Magnitude,
+  limit: Magnitude,
+) {
+  power = F64.from_decimal(1, size)
+  points = curly(seed, 1.0).points.map(point => groom.point_of(groom.vector_of(point) * power))
+  length = groom.length_of(points)
+  if length == 0.0 or not length.is_finite() { return }  // The reader refuses these.
+  strand = Strand {
+    name: "odd",
+    points,
+    mass: F64.from_decimal(1, mass),
+    stiffness: :uniform(F64.from_decimal(1, min(stiffness, limit))),
+    max_stiffness: :uniform(F64.from_decimal(1, max(stiffness, limit))),
+  }
+
+  corrected = correct_strand(strand, Conditions {
+    ..usual,
+    gravity: [0.0, F64.from_decimal(-1, gravity), 0.0],
+  })
+
+  expect corrected.rest_points.all(point => groom.vector_of(point).is_finite())
+  expect strand.stiffness.at(0) <= corrected.stiffness.at(0) <= strand.stiffness_limit().at(0)
 }
 
 test "joints of any sizes give finite points, and stay within their own limits" (
