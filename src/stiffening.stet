@@ -17,8 +17,19 @@ const headroom = 1.1
 
 pub data Hold { stiffness: PerJoint, rest_points: List<Point> }
 
-// The first level that was found to hold, and the one that was tried before it.
-data Rung { below: F64, level: F64, hold: Hold }
+// One strand's search, from a stiffness that's too soft up to a ceiling.
+type Search {
+  strand: read Strand,
+  start: read PerJoint,
+  ceiling: read PerJoint,
+  start_level: F64,
+  ceiling_level: F64,  // the level at which every loaded joint has reached its ceiling
+  conditions: Conditions,
+}
+  claim is_at_most(@strand, @start, @ceiling)
+
+// The least level that holds is above `low`, and is at most `high`. `hold` is the softest so far.
+data Bracket { low: F64, high: F64, hold: Hold }
 
 fn hold_at(strand: Strand, stiffness: PerJoint, conditions: Conditions) -> Hold? {
   claim identical(result?.rest_points, stable_rest_points(strand, stiffness, conditions))
@@ -59,109 +70,113 @@ pub proof fn is_same_unless_raised(strand: Strand, low: PerJoint, high: PerJoint
   prove low.at(0) <= high.at(0)
 }
 
-// Raises each joint that can bend to what `wanted` makes of it, but no further than its ceiling.
-fn raised(
-  strand: Strand,
-  start: PerJoint,
-  ceiling: PerJoint,
-  wanted: fn(Stiffness) -> F64,
-) -> PerJoint {
-  proved require is_at_most(strand, start, ceiling)
-
-  claim is_between(strand, start, result, ceiling)
-
-  strand.stiffness_with(joint => wanted(start.at(joint)).clamp(start.at(joint), ceiling.at(joint)))
+// It's within the search's range and has passed the test. Every step keeps such a hold, so the
+// answer holds even if a firmer strand might not.
+spec fn Search.allows(self, hold: Hold) -> Bool {
+  is_between(@strand, @start, hold.stiffness, @ceiling)
+    and identical(stable_rest_points(@strand, hold.stiffness, @conditions), hold.rest_points)
 }
 
-// Tries every rung from the bottom up, since a curl can hold and then fall again when it's stiffer.
-fn lowest_rung_that_holds(
-  strand: Strand,
-  too_soft: PerJoint,
-  ceiling: PerJoint,
-  softest: F64,
-  top: F64,
-  conditions: Conditions,
-) -> Rung? {
-  proved require is_at_most(strand, too_soft, ceiling)
+// Multiplies each joint that can bend by the level's factor, but no further than its ceiling.
+fn Search.stiffness_at(self, level: F64, with_headroom: Bool = false) -> PerJoint {
+  claim is_between(@strand, @start, result, @ceiling)
 
-  claim if result is none { stable_rest_points(strand, ceiling, conditions) is none }
-  claim if result is none { stability.is_too_soft(strand, ceiling, conditions) }
-  claim if result is some(rung) {
-    is_between(strand, too_soft, rung.hold.stiffness, ceiling)
-      and identical(
-        stable_rest_points(strand, rung.hold.stiffness, conditions),
-        rung.hold.rest_points,
-      )
-  }
+  @strand.stiffness_with(joint => {
+    scaled = level * (@start.at(joint) / @start_level)
+    wanted = if with_headroom { round_up(scaled * headroom) } else { scaled }
+    wanted.clamp(@start.at(joint), @ceiling.at(joint))
+  })
+}
 
-  var below = softest
+// Returns the lowest rung that holds, and the one below it. The last rung is the ceiling. They're
+// tried from the bottom up, since a curl can hold and then fall again when it's stiffer.
+fn Search.climb(self) -> Bracket? {
+  claim if result is none { stable_rest_points(@strand, @ceiling, @conditions) is none }
+  claim if result is none { stability.is_too_soft(@strand, @ceiling, @conditions) }
+  claim if result is some(rungs) { @allows(rungs.hold) }
+
+  var low = @start_level
   loop {
-    level = max(below * rung_ratio, below.nextafter(top))  // The tiniest floats would round back.
-    if level >= top { break }
-    trial = raised(strand, too_soft, ceiling, stiffness => level * (stiffness / softest))
-    if hold_at(strand, trial, conditions) is some(hold) { return Rung { below, level, hold } }
-    below = level
+    // Among the tiniest floats, the product alone would be no higher.
+    high = max(low * rung_ratio, low.nextafter(@ceiling_level))
+    if high >= @ceiling_level { break }
+    if hold_at(@strand, @stiffness_at(high), @conditions) is some(hold) {
+      return Bracket { low, high, hold }
+    }
+
+    low = high
   }
 
-  Rung { below, level: top, hold: try hold_at(strand, ceiling, conditions) }
+  Bracket { low, high: @ceiling_level, hold: try hold_at(@strand, @ceiling, @conditions) }
+}
+
+// Halves the search's whole range, so that the answer doesn't depend on where the rungs fall. Only
+// the levels between the two rungs need a trial.
+fn Search.narrow(self, take rungs: Bracket) -> Bracket {
+  proved require @allows(rungs.hold)
+
+  claim @allows(result.hold)
+
+  var low = @start_level, high = @ceiling_level, best = take rungs.hold
+  while high > low * precision {
+    invariant @allows(best)
+
+    middle = low.sqrt() * high.sqrt()
+    if not (low < middle < high) { break }  // The tiniest floats are over 2% apart.
+    if middle >= rungs.high {
+      high = middle
+    } else if middle <= rungs.low {
+      low = middle
+    } else if hold_at(@strand, @stiffness_at(middle), @conditions) is some(hold) {
+      best = hold
+      high = middle
+    } else {
+      low = middle
+    }
+  }
+
+  Bracket { low, high, hold: best }
+}
+
+// A strand that would fall again with the headroom goes without it.
+fn Search.add_headroom(self, take least: Bracket) -> Hold {
+  proved require @allows(least.hold)
+
+  claim @allows(result)
+
+  padded = @stiffness_at(least.high, with_headroom: true)
+  if padded == least.hold.stiffness { return least.hold }
+  hold_at(@strand, padded, @conditions) else least.hold
 }
 
 // Multiplies the joints that can bend by the least factor that holds, each up to its own ceiling,
 // and adds what headroom that allows. Returns none if no rung holds, and nor does the ceiling.
+// - `start` is a stiffness that's known to be too soft.
 pub fn stiffen(
   strand: Strand,
-  too_soft: PerJoint,
+  start: PerJoint,
   ceiling: PerJoint,
   conditions: Conditions,
 ) -> Hold? {
-  proved require is_at_most(strand, too_soft, ceiling)
+  proved require is_at_most(strand, start, ceiling)
 
   claim if result is none { stable_rest_points(strand, ceiling, conditions) is none }
   claim if result is none { stability.is_too_soft(strand, ceiling, conditions) }
   claim if result is some(hold) {
-    is_between(strand, too_soft, hold.stiffness, ceiling)
+    is_between(strand, start, hold.stiffness, ceiling)
       and identical(stable_rest_points(strand, hold.stiffness, conditions), hold.rest_points)
   }
 
-  loaded = strand.loaded_joints(too_soft, conditions.gravity)
-  softest = loaded.min() else return hold_at(strand, ceiling, conditions)
-
-  // At `firm`, every loaded joint has reached its ceiling to begin with.
-  var soft = softest, firm = softest
+  loaded = strand.loaded_joints(start, conditions.gravity)
+  start_level = loaded.min() else return hold_at(strand, ceiling, conditions)
+  var ceiling_level = start_level
   for i, stiffness in loaded {
-    firm = max(firm, ceiling.at(strand.first_free_joint() + i) / (stiffness / softest))
+    joint = strand.first_free_joint() + i
+    ceiling_level = max(ceiling_level, ceiling.at(joint) / (stiffness / start_level))
   }
 
-  rung = try lowest_rung_that_holds(strand, too_soft, ceiling, softest, firm, conditions)
-  var best = rung.hold
-
-  // This halves the whole range, so that the answer doesn't depend on where the rungs fall. Only
-  // the levels between the last two rungs need a trial.
-  while firm > soft * precision {
-    invariant is_between(strand, too_soft, best.stiffness, ceiling)
-
-    // `best` has always passed the test, so the answer holds even if a firmer strand might not.
-    invariant identical(stable_rest_points(strand, best.stiffness, conditions), best.rest_points)
-
-    middle = soft.sqrt() * firm.sqrt()
-    if not (soft < middle < firm) { break }  // The tiniest floats are over 2% apart.
-    trial = raised(strand, too_soft, ceiling, stiffness => middle * (stiffness / softest))
-    if middle >= rung.level {
-      firm = middle
-    } else if middle > rung.below and hold_at(strand, trial, conditions) is some(hold) {
-      best = hold
-      firm = middle
-    } else {
-      soft = middle
-    }
-  }
-
-  padded = raised(
-    strand,
-    too_soft,
-    ceiling,
-    stiffness => round_up(firm * (stiffness / softest) * headroom),
-  )
-  if padded != best.stiffness and hold_at(strand, padded, conditions) is some(hold) { return hold }
-  best
+  search = Search { strand, start, ceiling, start_level, ceiling_level, conditions }
+  rungs = try search.climb()
+  least = search.narrow(rungs)
+  search.add_headroom(least)
 }
