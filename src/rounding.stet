@@ -87,7 +87,10 @@ fn round_strand(
   if exact.status is :unstable { return exact }
   rest_points = round_free_points(sculpted, exact.rest_points, decimals)
   simulated = sculpted.weighed_along(rest_points) else return exact
-  if not stability.holds_with(simulated, rest_points, exact.stiffness, conditions) { return exact }
+  if not stability.holds_without_margin(simulated, rest_points, exact.stiffness, conditions) {
+    return exact
+  }
+
   CorrectedStrand { ..exact, rest_points }
 }
 

@@ -29,13 +29,18 @@ const most_steps = 1000  // in a rough fall
 const most_sliding_steps = 50
 
 pub data Fall {
-  end: Pose?,                 // the stable balance that the rod reaches, if it reaches one
-  is_doubtful: Bool = false,  // whether it might have gone down the other side of a ridge
+  end: Pose?,           // the stable balance that the rod reaches, if it reaches one
+  is_close_call: Bool,  // whether it came so near a ridge that it needed the finest steps
 }
 
-// A fall is doubtful once its straying would change a step on a ridge by this share. What's tracked
-// is the straying of plain steps, which is usually several times that of the steps that are taken.
-// Air is held to less, since with 0.4 it passed a few curls that were over 0.1% too soft.
+// One try at following a fall, in steps of one size.
+type Attempt =
+  | ended(Pose?)  // This holds the fall's `end`.
+  | doubtful      // The steps may have strayed over a ridge, so it was given up.
+
+// An attempt is doubtful once its straying would change a step on a ridge by this share. What's
+// tracked is the straying of plain steps, which is usually several times that of the steps that are
+// taken. Air is held to less, since with 0.4 it passed a few curls that were over 0.1% too soft.
 fn doubtful_share(damping: Damping) -> F64 {
   if damping is :air { 0.1 } else { 0.4 }
 }
@@ -113,14 +118,14 @@ fn ignore_sideways_straying(current: Pose, normal: Vector, edit strayed: [Vector
 }
 
 // Follows the rod from `start`, in steps that are `fineness` times shorter than rough ones. Unless
-// they're the finest, it gives up as soon as the fall is doubtful.
-fn follow(rest: Rod, start: Pose, damping: Damping, fineness: u8) -> Fall {
+// they're the finest, it gives up as soon as it's in doubt.
+fn follow(rest: Rod, start: Pose, damping: Damping, fineness: u8) -> Attempt {
   largest_error = largest_step_error / (F64(fineness) * F64(fineness))
   plane = rest.upright_plane()
   var current = copy start, drag = 1.0, strayed = List.filled(start.size, Vec3<F64>.zero())
   for _ in 0..most_steps * Int(fineness) {
     equations = pose.balance_equations(rest, current)
-    if nearby_bottom(rest, current, equations) is some(end) { return Fall { end } }
+    if nearby_bottom(rest, current, equations) is some(end) { return :ended(end) }
     step = step_with_drag(rest, current, equations, damping, largest_error, edit drag) else break
     if step.angle == 0.0 { break }  // It's balanced on a ridge.
 
@@ -128,25 +133,25 @@ fn follow(rest: Rod, start: Pose, damping: Damping, fineness: u8) -> Fall {
       if plane is some(normal) { ignore_sideways_straying(current, normal, edit strayed) }
       change = carry_straying(rest, current, damping, step, edit strayed)
       if change > doubtful_share(damping) * step.angle and not is_in_valley(rest, equations, 0.0) {
-        return Fall { end: none, is_doubtful: true }
+        return :doubtful
       }
     }
 
     current = step.next
   }
 
-  Fall { end: none }
+  :ended(none)
 }
 
-// Follows the rod from `start`, as finely as its path needs. A fall that needs the finest steps
-// counts as doubtful, since a slightly different start could change its end too.
+// Follows the rod from `start`, as finely as its path needs.
 pub fn settle(rest: Rod, start: Pose, damping: Damping) -> Fall {
-  for fineness in [u8(1), 4] {
-    fall = follow(rest, start, damping, fineness)
-    if not fall.is_doubtful { return fall }
+  for fineness in [1, 4, finest] {
+    if follow(rest, start, damping, fineness) is :ended(end) {
+      return Fall { end, is_close_call: fineness == finest }
+    }
   }
 
-  Fall { ..follow(rest, start, damping, finest), is_doubtful: true }
+  panic("the finest steps are never doubted")
 }
 
 // Whether `balance` is on a ridge, and from `start` the rod soon gets below it, to a pose that

@@ -66,5 +66,5 @@ test "rough steps are enough for limp, flat hair that rolls out of its plane" {
   shape = unloaded.rest_shape(strand, strand.stiffness, down) else panic("it has no rest shape")
   rest = Rod(strand, shape.points, strand.stiffness, down)
   start = List.filled(16, Quat.from_rotation_vector(vec3(1e-4, 0.0, 0.0)))
-  expect not follow(rest, start, :segments, 1).is_doubtful
+  expect follow(rest, start, :segments, 1) is not :doubtful
 }

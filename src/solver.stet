@@ -3,7 +3,7 @@ import json { Json }
 import parallel
 import ./groom { Groom, Mass, PerJoint, Point, Strand }
 import ./stability {
-  Conditions, Degrees, Tolerance, holds_its_shape, is_too_soft, stable_rest_points,
+  Conditions, Degrees, Tolerance, holds_its_shape, is_too_soft, rest_points_with_margin,
 }
 import ./stiffening { stiffen }
 
@@ -55,9 +55,11 @@ spec fn has_true_status(
   corrected: CorrectedStrand,
   conditions: Conditions,
 ) -> Bool {
-  passes =
-    identical(stable_rest_points(sculpted, corrected.stiffness, conditions), corrected.rest_points)
-  needs_stiffening = stable_rest_points(sculpted, sculpted.own_stiffness(), conditions) is none
+  passes = identical(
+    rest_points_with_margin(sculpted, corrected.stiffness, conditions),
+    corrected.rest_points,
+  )
+  needs_stiffening = rest_points_with_margin(sculpted, sculpted.own_stiffness(), conditions) is none
   is_raised = any joint in 0..sculpted.joint_count() {
     corrected.stiffness.at(joint) > sculpted.stiffness.at(joint)
   }
@@ -66,7 +68,7 @@ spec fn has_true_status(
     :stable => passes and not is_raised
     :stiffened => passes and needs_stiffening and is_raised
     :unstable => needs_stiffening
-      and stable_rest_points(sculpted, sculpted.stiffness_limit(), conditions) is none
+      and rest_points_with_margin(sculpted, sculpted.stiffness_limit(), conditions) is none
       and not is_raised
       and identical(corrected.rest_points, sculpted.points)
   }
@@ -115,7 +117,7 @@ spec fn has_true_advice(
   match corrected.needed_stiffness {
     some(needed) => corrected.status is :unstable
       and is_higher_limit(sculpted, needed)
-      and stable_rest_points(sculpted, needed, conditions) is not none
+      and rest_points_with_margin(sculpted, needed, conditions) is not none
     none => corrected.status is not :unstable
       or is_too_soft(sculpted, sculpted.highest_stiffness(), conditions)
   }
@@ -139,7 +141,7 @@ fn correct_strand(strand: Strand, conditions: Conditions) -> CorrectedStrand {
     rest_points: strand.points,
   }
 
-  if stable_rest_points(strand, own, conditions) is some(rest_points) {
+  if rest_points_with_margin(strand, own, conditions) is some(rest_points) {
     return CorrectedStrand { ..flagged, status: :stable, rest_points }
   }
 

@@ -27,7 +27,7 @@ const nudge_axes: [Vector; 4] = [
   vec3(-1.0, -1.0, 1.0),
 ]
 
-// A strand that falls into place by a close call has to hold when it's this much heavier too, and
+// A strand whose release is a close call has to hold when it's this much heavier too, and
 // lighter, which is the same as softer and stiffer. That covers the steps' error, and the tilt that
 // it's released with.
 const margin = 1.001
@@ -179,9 +179,11 @@ fn let_go(
   fall = settle.settle(rod, start, damping)
   settled = fall.end else return :away
   if not (drift(strand, pose.points_of(rod, settled, strand.pins())) <= tolerance) { return :away }
-  if fall.is_doubtful { :close_call } else { :in_place }
+  if fall.is_close_call { :close_call } else { :in_place }
 }
 
+// A close call is a plain pass here. It only means that a slightly different push might not come
+// back, and the nudges are just a sample of pushes anyway.
 fn survives_nudges(strand: Strand, rod: Rod, sculpted: Pose, conditions: Conditions) -> Bool {
   nudge_axes.all(axis => {
     start = nudged(rod, sculpted, axis, conditions.nudge)
@@ -190,7 +192,8 @@ fn survives_nudges(strand: Strand, rod: Rod, sculpted: Pose, conditions: Conditi
 }
 
 // A strand can survive every nudge, and yet fall another way when gravity is first switched on.
-// Which way depends on how the simulator damps it.
+// Which way depends on how the simulator damps it. Every shot begins with this fall, so a close
+// call does count here.
 fn after_release(strand: Strand, rod: Rod, tolerance: Tolerance) -> Outcome {
   var worst = Outcome.in_place
   for damping in Damping.all {
@@ -223,15 +226,36 @@ fn run_trials(
   after_release(strand, rod, conditions.tolerance)
 }
 
-fn holds_under(strand: Strand, stiffness: PerJoint, conditions: Conditions) -> Bool {
+// Whether these rest points pass every trial, however closely. They may be the strand's exact ones,
+// or what --decimals makes of those.
+pub fn holds_without_margin(
+  strand: Strand,
+  rest_points: [Point],
+  stiffness: PerJoint,
+  conditions: Conditions,
+) -> Bool {
+  require rest_points.size == strand.points.size
+
+  claim result == holds_its_shape(strand, rest_points, stiffness, conditions)
+
+  run_trials(strand, rest_points, stiffness, conditions) is not :away
+}
+
+// The same, for the exact rest points that the strand has in these conditions.
+fn rest_shape_holds_without_margin(
+  strand: Strand,
+  stiffness: PerJoint,
+  conditions: Conditions,
+) -> Bool {
   claim result == not falls(strand, stiffness, conditions)
 
   shape = rest.rest_shape(strand, stiffness, conditions.gravity) else return false
-  holds_with(strand, shape.points, stiffness, conditions)
+  holds_without_margin(strand, shape.points, stiffness, conditions)
 }
 
-// Returns the strand's rest points at this stiffness, if it has any and they pass the test.
-pub fn stable_rest_points(
+// The whole test. Returns the strand's exact rest points at this stiffness, if it has any and they
+// pass every trial. After a close call, the strand also has to hold with 0.1% more and less weight.
+pub fn rest_points_with_margin(
   strand: Strand,
   stiffness: PerJoint,
   conditions: Conditions,
@@ -243,24 +267,14 @@ pub fn stable_rest_points(
   shape = try rest.rest_shape(strand, stiffness, conditions.gravity)
   passes = match run_trials(strand, shape.points, stiffness, conditions) {
     :in_place => true
-    :close_call => holds_under(strand, stiffness, conditions.with_gravity_times(margin))
-      and holds_under(strand, stiffness, conditions.with_gravity_times(1.0 / margin))
+    :close_call => {
+      heavier = conditions.with_gravity_times(margin)
+      lighter = conditions.with_gravity_times(1.0 / margin)
+      rest_shape_holds_without_margin(strand, stiffness, heavier)
+        and rest_shape_holds_without_margin(strand, stiffness, lighter)
+    }
     :away => false
   }
 
   if passes { shape.points } else { none }
-}
-
-// Runs the same trials on other rest points, which are near the strand's exact ones.
-pub fn holds_with(
-  strand: Strand,
-  rest_points: [Point],
-  stiffness: PerJoint,
-  conditions: Conditions,
-) -> Bool {
-  require rest_points.size == strand.points.size
-
-  claim result == holds_its_shape(strand, rest_points, stiffness, conditions)
-
-  run_trials(strand, rest_points, stiffness, conditions) is not :away
 }

@@ -5,7 +5,7 @@ import ./samples {
 }
 
 fn holds(strand: Strand, conditions: Conditions = usual) -> Bool {
-  stable_rest_points(strand, strand.stiffness, conditions) is not none
+  rest_points_with_margin(strand, strand.stiffness, conditions) is not none
 }
 
 // Says whether the strand falls into place with drag on its segments, in its joints and from air.
@@ -97,7 +97,7 @@ const air_curl = Strand {
 test "the plain model hangs a stable rest shape in the sculpted shape" (seed: u16) {
   // At 0.3, a long strand that points upward can truly topple. At 1, none of these can.
   strand = curly(seed, each(0.3, 1.0))
-  points = stable_rest_points(strand, strand.stiffness, usual) else {
+  points = rest_points_with_margin(strand, strand.stiffness, usual) else {
     expect strand.stiffness == :uniform(0.3)
     return
   }
@@ -113,7 +113,7 @@ test "the plain model hangs a pinned and uneven strand in the sculpted shape" (
   loose = curly(seed, 1.0)
   count = 1 + Int(pins) % loose.points.size
   (strand, stiffness) = (pinned(count, loose), uneven(loose, 1.0, seed))
-  points = stable_rest_points(strand, stiffness, usual) else panic("it's unstable")
+  points = rest_points_with_margin(strand, stiffness, usual) else panic("it's unstable")
   hung = model.hang(points, strand.mass_at_each_point(), stiffness, down, count)
   expect are_near(hung, strand.points, 1e-9)
 }
@@ -176,7 +176,7 @@ test "a strand with nothing left to bend holds" {
   limp = straight(each(up, sideways), 2, 1e-9)
   strand =
     pinned(each(3, 4, 5), Strand { ..limp, points: [0, 1, 2, 2, 2].map(i => limp.points[i]) })
-  expect stable_rest_points(strand, :uniform(1e-9), Conditions { ..usual, tolerance: 5e-324 })
+  expect rest_points_with_margin(strand, :uniform(1e-9), Conditions { ..usual, tolerance: 5e-324 })
     == strand.points
 }
 
@@ -184,23 +184,23 @@ test "a column stands on its one soft joint, however much stiffer the others are
   // That joint's spring is three times its stiffness, and gravity's pull away is 2 / 9.
   column = straight(up, 3, 1.0)
   (firm, needed) = (each(1e3, 1e9, 1e20, 1e300), 2.0 / 27.0)
-  expect stable_rest_points(column, :listed([firm, needed * 1.001, firm]), usual) is not none
-  expect stable_rest_points(column, :listed([firm, needed * 0.999, firm]), usual) is none
+  expect rest_points_with_margin(column, :listed([firm, needed * 1.001, firm]), usual) is not none
+  expect rest_points_with_margin(column, :listed([firm, needed * 0.999, firm]), usual) is none
 }
 
 test "a limp and weightless tip doesn't change what its root holds" {
   masses: List<Mass> = [0.0, 1.0, 0.0]
   strand = Strand { ..straight(sideways, 2, 1.0), mass: none, point_masses: masses }
   stiffness = PerJoint.listed([1.0, each(1.0, 1e-6, 1e-10)])
-  points = stable_rest_points(strand, stiffness, usual) else panic("it's unstable")
+  points = rest_points_with_margin(strand, stiffness, usual) else panic("it's unstable")
   expect are_near(model.hang(points, masses, stiffness, down), strand.points, 1e-9)
 }
 
 test "the stiffness of a joint that can't bend changes nothing" (seed: u8) {
   strand = pinned(2, ringlet(seed, 1.0))
   stiffnesses: List<Stiffness> = [each(1e-300, 1e300)] + List.filled(6, 0.02)
-  expect stable_rest_points(strand, :listed(stiffnesses), usual)
-    == stable_rest_points(strand, :uniform(0.02), usual)
+  expect rest_points_with_margin(strand, :listed(stiffnesses), usual)
+    == rest_points_with_margin(strand, :uniform(0.02), usual)
 }
 
 // The tolerance.
@@ -324,10 +324,10 @@ test "a curl falls the same ways at the end of a long pinned part" {
 test "a strand within 0.1% of toppling still hangs in the sculpted shape" {
   strand = curly(9474, 0.3)
   shape = rest.rest_shape(strand, strand.stiffness, down) else panic("it has no rest shape")
-  expect holds_with(strand, shape.points, strand.stiffness, usual)
+  expect holds_without_margin(strand, shape.points, strand.stiffness, usual)
   hung = model.hang(shape.points, strand.mass_at_each_point(), strand.stiffness, down)
   expect are_near(hung, strand.points, 1e-9)
-  expect not holds_under(strand, :uniform(0.2997), usual)
+  expect not rest_shape_holds_without_margin(strand, :uniform(0.2997), usual)
 }
 
 test "the line between passing and failing is where the plain model starts to fall" (seed: u8) {
@@ -342,7 +342,11 @@ test "the line between passing and failing is where the plain model starts to fa
 
 test "a close call passes only with 0.1% to spare" {
   strand = coil_with(16, 0.1377)
-  expect not holds_under(strand, strand.stiffness, usual.with_gravity_times(1.0001))
-  expect holds_under(strand, strand.stiffness, usual) and not holds(strand)
+  expect not rest_shape_holds_without_margin(
+    strand,
+    strand.stiffness,
+    usual.with_gravity_times(1.0001),
+  )
+  expect rest_shape_holds_without_margin(strand, strand.stiffness, usual) and not holds(strand)
   expect holds(strand, usual.with_gravity_times(0.999))
 }

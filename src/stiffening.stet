@@ -3,7 +3,7 @@
 // A factor could overflow, so the search goes by its level: what it makes of the softest joint
 // that has any weight beyond it.
 import ./groom { PerJoint, Point, Stiffness, Strand }
-import ./stability { Conditions, stable_rest_points }
+import ./stability { Conditions, rest_points_with_margin }
 
 // Factors that are this far apart can't step over a range whose top is 1.25 times its bottom, even
 // if the stability test takes 1% off each of its ends.
@@ -32,10 +32,10 @@ type Search {
 data Bracket { low: F64, high: F64, hold: Hold }
 
 fn hold_at(strand: Strand, stiffness: PerJoint, conditions: Conditions) -> Hold? {
-  claim identical(result?.rest_points, stable_rest_points(strand, stiffness, conditions))
+  claim identical(result?.rest_points, rest_points_with_margin(strand, stiffness, conditions))
   claim if result is some(hold) { identical(hold.stiffness, stiffness) }
 
-  Hold { stiffness, rest_points: try stable_rest_points(strand, stiffness, conditions) }
+  Hold { stiffness, rest_points: try rest_points_with_margin(strand, stiffness, conditions) }
 }
 
 // Rounds up to three significant digits, for a number that an artist can read and type.
@@ -74,7 +74,7 @@ pub proof fn is_same_unless_raised(strand: Strand, low: PerJoint, high: PerJoint
 // answer holds even if a firmer strand might not.
 spec fn Search.allows(self, hold: Hold) -> Bool {
   is_between(@strand, @start, hold.stiffness, @ceiling)
-    and identical(stable_rest_points(@strand, hold.stiffness, @conditions), hold.rest_points)
+    and identical(rest_points_with_margin(@strand, hold.stiffness, @conditions), hold.rest_points)
 }
 
 // Multiplies each joint that can bend by the level's factor, but no further than its ceiling.
@@ -91,7 +91,10 @@ fn Search.stiffness_at(self, level: F64, with_headroom: Bool = false) -> PerJoin
 // Returns the lowest rung that holds, and the one below it. The last rung is the ceiling. They're
 // tried from the bottom up, since a curl can hold and then fall again when it's stiffer.
 fn Search.climb(self) -> Bracket? {
-  claim if result is none { stable_rest_points(@strand, @ceiling, @conditions) is none }
+  claim if result is none {
+    rest_points_with_margin(@strand, @ceiling, @conditions) is none
+  }
+
   claim if result is none { stability.is_too_soft(@strand, @ceiling, @conditions) }
   claim if result is some(rungs) { @allows(rungs.hold) }
 
@@ -160,11 +163,11 @@ pub fn stiffen(
 ) -> Hold? {
   proved require is_at_most(strand, start, ceiling)
 
-  claim if result is none { stable_rest_points(strand, ceiling, conditions) is none }
+  claim if result is none { rest_points_with_margin(strand, ceiling, conditions) is none }
   claim if result is none { stability.is_too_soft(strand, ceiling, conditions) }
   claim if result is some(hold) {
     is_between(strand, start, hold.stiffness, ceiling)
-      and identical(stable_rest_points(strand, hold.stiffness, conditions), hold.rest_points)
+      and identical(rest_points_with_margin(strand, hold.stiffness, conditions), hold.rest_points)
   }
 
   loaded = strand.loaded_joints(start, conditions.gravity)

@@ -59,7 +59,7 @@ fn holds_times(factor: F64, strand: Strand) -> Bool {
   limit = strand.stiffness_limit()
   stiffness =
     strand.stiffness_with(joint => min(strand.stiffness.at(joint) * factor, limit.at(joint)))
-  stable_rest_points(strand, stiffness, usual) is not none
+  rest_points_with_margin(strand, stiffness, usual) is not none
 }
 
 test "no range of factors that hold is passed over, if its top is 1.25 times its bottom" (
