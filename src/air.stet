@@ -1,7 +1,7 @@
 // A rod's equations when the air drags on its points. Turning one segment moves every point beyond
 // it, so these aren't tridiagonal, but they're still solved in time proportional to the points.
 import vectors { Vec3 }
-import ./groom { Vector }
+import ./geometry { Vector }
 import ./tridiagonal { Matrix, Row, cross_product_matrix, identity_times, inverse_if_positive }
 
 // How the rest of the rod resists a segment that turns by x while its far end moves by u. It takes

@@ -1,12 +1,7 @@
 // The input: a groom, which is a set of sculpted guide strands and the gravity that they hang in.
 // Every number's range is checked here, as the file is read.
 import json { Json }
-import vectors { Vec3, vec3 }
-
-pub type Vector = Vec3<F64>
-
-// A vector as the files write it, [x, y, z].
-pub type Point = [F64; 3]
+import ./geometry { Point, length_of, segments_of }
 
 pub type Mass = F64 where it >= 0.0, "can't be negative"
 
@@ -175,50 +170,6 @@ pub fn Strand.highest_stiffness(self) -> PerJoint {
   claim every joint in @first_free_joint()..@joint_count() { result.at(joint) == F64.max_value() }
 
   @stiffness_with(_ => F64.max_value())
-}
-
-pub fn vector_of(point: Point) -> Vector { vec3(point[0], point[1], point[2]) }
-
-pub fn point_of(vector: Vector) -> Point { [vector.x, vector.y, vector.z] }
-
-// The claims measure with these two, which share no code with the program.
-pub spec fn distance(a: Point, b: Point) -> F64 {
-  (x, y, z) = (a[0] - b[0], a[1] - b[1], a[2] - b[2])
-  (x * x + y * y + z * z).sqrt()
-}
-
-pub spec fn chain_length(points: [Point]) -> F64 {
-  if points.size < 2 { return 0.0 }
-  tip = points.size - 1
-  chain_length(points[..tip]) + distance(points[tip], points[tip - 1])
-}
-
-// Returns each segment of a chain, as the vector from one point to the next.
-pub fn segments_of(points: [Point]) -> List<Vector> {
-  claim result.size == max(points.size - 1, 0)
-  claim every i, segment in result {
-    identical(segment.length(), distance(points[i + 1], points[i]))
-  }
-
-  var segments = List<Vector>()
-  for i in 1..points.size {
-    segments.push(vector_of(points[i]) - vector_of(points[i - 1]))
-  }
-
-  segments
-}
-
-pub fn length_of(points: [Point]) -> F64 {
-  claim identical(result, chain_length(points))
-
-  var length = 0.0
-  for i, segment in segments_of(points) {
-    invariant identical(length, chain_length(points[..min(i + 1, points.size)]))
-
-    length += segment.length()
-  }
-
-  length
 }
 
 // A whole strand's mass is spread evenly along it, with half of each segment's share at either end.

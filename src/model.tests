@@ -2,7 +2,8 @@
 // with the solvers: it works in the scene's units, on points, and has no energy or Newton steps.
 import vectors { Vec3, vec3 }
 import extra/space { Quat }
-import ./groom { PerJoint, Point }
+import ./geometry { Point }
+import ./groom { PerJoint }
 
 fn vectors_of(points: [Point]) -> List<Vec3<F64>> {
   points.map(point => vec3(point[0], point[1], point[2]))
@@ -180,9 +181,9 @@ pub fn sink(
   longest_turn: F64 = F64.infinity(),
 ) -> List<Point> {
   // In free fall, the strand would move a hundredth of its length in a full round.
-  length = groom.length_of(rest_points)
+  length = geometry.length_of(rest_points)
   drag_per_length = masses.sum() * vectors_of([gravity])[0].length() / (0.01 * length * length)
-  free_length = groom.length_of(rest_points[pinned - 1..])
+  free_length = geometry.length_of(rest_points[pinned - 1..])
   drag_per_segment = spin * drag_per_length * free_length.powi(3) / F64(rest_points.size - pinned)
 
   var points = copy rest_points, bends = List.filled(rest_points.size - 1, Vec3<F64>.zero())

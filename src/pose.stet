@@ -1,6 +1,6 @@
 // A rod in some pose: where its points are, what energy it has, and how that energy changes.
 import extra/space { Mat3, Quat }
-import ./groom { Point, Vector }
+import ./geometry { Point, Vector }
 import ./rod { Rod }
 import ./tridiagonal { Matrix, Row, cross_product_matrix, identity_times }
 
@@ -20,10 +20,10 @@ pub fn points_of(rest: Rod, pose: Pose, pins: [Point]) -> List<Point> {
 
   claim result.size == pins.size + rest.segments.size
 
-  var points = copy pins, position = groom.vector_of(pins[pins.size - 1])
+  var points = copy pins, position = geometry.vector_of(pins[pins.size - 1])
   for i, segment in rest.segments {
     position += pose[i].rotate(segment.span) * rest.length
-    points.push(groom.point_of(position))
+    points.push(geometry.point_of(position))
   }
 
   points

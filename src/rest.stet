@@ -5,7 +5,8 @@
 import math { pi }
 import vectors { Vec3 }
 import extra/space { Quat }
-import ./groom { PerJoint, Point, Strand, Vector }
+import ./geometry { Point, Vector }
+import ./groom { PerJoint, Strand }
 import ./pose { Pose }
 import ./rod { Rod }
 
@@ -38,11 +39,11 @@ pub fn rest_shape(strand: Strand, stiffness: PerJoint, gravity: Point) -> RestSh
   bends = try bends_under_gravity(Rod(strand, strand.points, stiffness, gravity))
   free_points = strand.points[strand.first_free_joint()..]
   var points = copy strand.pins(), sculpted_pose: Pose = []
-  var position = groom.vector_of(free_points[0]), sag = Quat<F64>.identity()
-  for i, segment in groom.segments_of(free_points) {
+  var position = geometry.vector_of(free_points[0]), sag = Quat<F64>.identity()
+  for i, segment in geometry.segments_of(free_points) {
     sag = Quat.from_rotation_vector(bends[i]).times(sag)
     position += sag.inverse().rotate(segment)
-    points.push(groom.point_of(position))
+    points.push(geometry.point_of(position))
     sculpted_pose.push(sag)
   }
 

@@ -29,8 +29,8 @@ test "a strand that gravity doesn't bend is its own rest shape" (seed: u16) {
 
 test "no segment changes its length" (seed: u16) {
   strand = curly(seed, 0.3)
-  sculpted = groom.segments_of(strand.points)
-  for i, segment in groom.segments_of(rest_of(strand)) {
+  sculpted = geometry.segments_of(strand.points)
+  for i, segment in geometry.segments_of(rest_of(strand)) {
     expect segment.length().is_near(sculpted[i].length(), 1e-14)
   }
 }

@@ -4,7 +4,8 @@
 //
 // A rod is measured in units that make the whole strand's length 1, and the stiffness of its
 // softest loaded joint too, so that the solvers' thresholds mean the same in every scene.
-import ./groom { PerJoint, Point, Strand, Vector }
+import ./geometry { Point, Vector }
+import ./groom { PerJoint, Strand }
 
 // A joint between repeated points would be infinitely stiff. It's given this length instead, which
 // is as good as rigid and keeps the arithmetic accurate.
@@ -38,7 +39,7 @@ pub fn Rod.new(strand: Strand, points: [Point], stiffness: PerJoint, gravity: Po
   require points.size == strand.points.size
 
   first = strand.first_free_joint()
-  length = groom.length_of(points)
+  length = geometry.length_of(points)
 
   // A joint with no weight beyond it ends up unbent, however soft it is. So that it can't decide a
   // status, it's given the stiffness of the last loaded joint. If there's none, any will do.
@@ -46,7 +47,7 @@ pub fn Rod.new(strand: Strand, points: [Point], stiffness: PerJoint, gravity: Po
   stand_in = loaded.last() else 1.0
   softest = loaded.min() else stand_in
 
-  spans = groom.segments_of(points).map(segment => segment / length)
+  spans = geometry.segments_of(points).map(segment => segment / length)
   masses = strand.mass_at_each_point()
   var segments = List<Segment>(), carried = 0.0
   for i in reverse first..spans.size {
@@ -56,13 +57,13 @@ pub fn Rod.new(strand: Strand, points: [Point], stiffness: PerJoint, gravity: Po
     // A joint stands for the bending of half a segment on either side.
     previous_length = if i == 0 { 0.0 } else { spans[i - 1].length() }
     joint_length = (previous_length + span.length()) / 2.0
-    load = groom.vector_of(gravity) * (carried * length * length / softest)
+    load = geometry.vector_of(gravity) * (carried * length * length / softest)
     spring = spring_of((loaded.get(i - first) else stand_in) / softest, joint_length, load)
     segments.push(Segment { span, spring, load })
   }
 
   segments.reverse()
-  Rod { length, free_share: groom.length_of(points[first..]) / length, segments }
+  Rod { length, free_share: geometry.length_of(points[first..]) / length, segments }
 }
 
 // If the rod lies in one upright plane, to about a degree, returns that plane's normal.

@@ -1,7 +1,8 @@
 // Fewer decimals in the rest points, for a smaller file. It's done once the strands are solved, so
 // it can't change a status.
 import parallel
-import ./groom { Groom, PerJoint, Point, Strand }
+import ./geometry { Point }
+import ./groom { Groom, PerJoint, Strand }
 import ./solver { CorrectedGroom, CorrectedStrand }
 import ./stability { Conditions, Degrees, Tolerance, holds_its_shape }
 

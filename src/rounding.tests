@@ -111,9 +111,9 @@ test "a strand isn't rounded to a single point, whatever the tolerance" {
 // Like a simulator, this has only what's written, so it spreads the mass along the rest points.
 fn hung(corrected: CorrectedStrand) -> List<Point> {
   rest = corrected.rest_points
-  mass_per_length = (corrected.mass else panic("it has no mass")) / groom.length_of(rest)
+  mass_per_length = (corrected.mass else panic("it has no mass")) / geometry.length_of(rest)
   masses = List.filled_by(rest.size, i => {
-    mass_per_length * groom.length_of(rest[max(i - 1, 0)..min(i + 2, rest.size)]) / 2.0
+    mass_per_length * geometry.length_of(rest[max(i - 1, 0)..min(i + 2, rest.size)]) / 2.0
   })
 
   model.hang(rest, masses, corrected.stiffness, down, corrected.pinned_points else 1)
@@ -123,7 +123,7 @@ test "what's written hangs within the tolerance, however few the decimals" (seed
   strand = pinned(1 + Int(seed) % 2, curly(seed, 1.0))
   (decimals, tolerance) = each((0, 0.5), (1, 0.06), (2, 0.006), (2, 0.001), (3, 0.0006))
   (_, rounded) = solved(strand, decimals, tolerance)
-  expect are_near(hung(rounded), strand.points, tolerance * groom.length_of(strand.points))
+  expect are_near(hung(rounded), strand.points, tolerance * geometry.length_of(strand.points))
 }
 
 test "rounding is tested with the mass spread along the rounded points" {
@@ -147,7 +147,7 @@ test "a strand of any size is written with finite points, each within half a uni
   decimals: Decimals,
 ) {
   (shape, power) = (curly(seed, 1.0), F64.from_decimal(1, size))
-  points = shape.points.map(point => groom.point_of(groom.vector_of(point) * power))
+  points = shape.points.map(point => geometry.point_of(geometry.vector_of(point) * power))
   strand = Strand { ..shape, points, stiffness: :uniform(2.0 * power * power) }
   (exact, rounded) = solved(strand, decimals, each(0.001, 1e300))
   for i, point in rounded.rest_points {

@@ -4,7 +4,8 @@ import math { tau }
 import random
 import vectors { vec3 }
 import extra/space { Mat3 }
-import ./groom { PerJoint, Point, Stiffness, Strand, Vector }
+import ./geometry { Point, Vector }
+import ./groom { PerJoint, Stiffness, Strand }
 import ./stability { Conditions }
 import ./tridiagonal { Row }
 
@@ -15,8 +16,8 @@ pub const sideways: Point = [1.0, 0.0, 0.0]
 pub const usual = Conditions { gravity: down, nudge: 5.0, tolerance: 0.001 }
 
 pub fn straight(direction: Point, segment_count: Size, stiffness: Stiffness) -> Strand {
-  step = groom.vector_of(direction) / F64(segment_count)
-  points = List.filled_by(segment_count + 1, i => groom.point_of(step * F64(i)))
+  step = geometry.vector_of(direction) / F64(segment_count)
+  points = List.filled_by(segment_count + 1, i => geometry.point_of(step * F64(i)))
   Strand { name: "straight", points, mass: 1.0, stiffness: :uniform(stiffness) }
 }
 
@@ -51,11 +52,11 @@ pub fn curly(seed: u16, stiffness: Stiffness) -> Strand {
   var rng = random.new(seed)
   segment_count = rng.between(1, 8)
   var position = random_vector(edit rng), heading = random_vector(edit rng)
-  var points: List<Point> = [groom.point_of(position)]
+  var points: List<Point> = [geometry.point_of(position)]
   for _ in 0..segment_count {
     heading = (heading + random_vector(edit rng) * 0.6).normalize_or_zero()
     position += heading * ((0.5 + rng.float()) / F64(segment_count))
-    points.push(groom.point_of(position))
+    points.push(geometry.point_of(position))
   }
 
   Strand { name: "curly {seed}", points, mass: 1.0, stiffness: :uniform(stiffness) }
@@ -67,11 +68,11 @@ pub fn ringlet(seed: u8, stiffness: Stiffness) -> Strand {
   (turns, pitch) = (0.9 + 0.6 * rng.float(), 0.4 + 0.9 * rng.float())
   segment_count = 7
   var position = vec3(0.0, 0.0, 0.0)
-  var points: List<Point> = [groom.point_of(position)]
+  var points: List<Point> = [geometry.point_of(position)]
   for i in 0..segment_count {
     angle = tau * turns * F64(i) / F64(segment_count)
     position += vec3(angle.cos(), -pitch, angle.sin()).normalize_or_zero() / F64(segment_count)
-    points.push(groom.point_of(position))
+    points.push(geometry.point_of(position))
   }
 
   Strand { name: "ringlet {seed}", points, mass: 1.0, stiffness: :uniform(stiffness) }
@@ -82,7 +83,7 @@ pub fn ringlet(seed: u8, stiffness: Stiffness) -> Strand {
 fn helix(point_count: Size, turn: F64, drop: F64, shrink: F64) -> List<Point> {
   List.filled_by(point_count, i => {
     angle = turn * F64(i)
-    groom.point_of(vec3(angle.cos(), -drop * F64(i), angle.sin()) / shrink)
+    geometry.point_of(vec3(angle.cos(), -drop * F64(i), angle.sin()) / shrink)
   })
 }
 
@@ -115,7 +116,7 @@ pub fn bent_hair(root_angle: F64, segment_count: Size, stiffness: Stiffness) -> 
   for i in 0..segment_count {
     angle = root_angle * (-0.5 - F64(i)).exp()
     position += vec3(angle.sin(), -angle.cos(), 0.0) / F64(segment_count)
-    points.push(groom.point_of(position))
+    points.push(geometry.point_of(position))
   }
 
   Strand { name: "bent", points, mass: 1.0, stiffness: :uniform(stiffness) }
@@ -133,6 +134,6 @@ pub fn uneven(strand: Strand, least: Stiffness, seed: u16) -> PerJoint {
 
 pub fn are_near(a: [Point], b: [Point], tolerance: F64) -> Bool {
   a.size == b.size and every i in 0..a.size {
-    (groom.vector_of(a[i]) - groom.vector_of(b[i])).length() <= tolerance
+    (geometry.vector_of(a[i]) - geometry.vector_of(b[i])).length() <= tolerance
   }
 }

@@ -8,7 +8,7 @@
 // finer steps.
 import vectors { Vec3 }
 import extra/space { Quat }
-import ./groom { Vector }
+import ./geometry { Vector }
 import ./pose { Pose }
 import ./rod { Rod }
 import ./stepping {

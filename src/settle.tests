@@ -1,6 +1,7 @@
 import vectors { vec3 }
 import extra/space { Quat }
-import ./groom { Point, Strand }
+import ./geometry { Point }
+import ./groom { Strand }
 import ./model
 import ./rest as unloaded
 import ./samples { are_near, bent_hair, curly, down, sideways, spike, straight, up }

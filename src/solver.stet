@@ -1,7 +1,8 @@
 // The output: each strand's rest shape, and whether that holds the sculpted shape.
 import json { Json }
 import parallel
-import ./groom { Groom, Mass, PerJoint, Point, Strand }
+import ./geometry { Point }
+import ./groom { Groom, Mass, PerJoint, Strand }
 import ./stability {
   Conditions, Degrees, Tolerance, holds_its_shape, is_too_soft, rest_points_with_margin,
 }

@@ -64,7 +64,7 @@ test "what's written balances in the sculpted shape, for any masses, size and gr
   var rng = random.stream(seed, 2)
   (size, is_soft) = (each(0.01, 30.0), each(true, false))
   gravity = random_vector(edit rng)
-  points = curly(seed, 1.0).points.map(point => groom.point_of(groom.vector_of(point) * size))
+  points = curly(seed, 1.0).points.map(point => geometry.point_of(geometry.vector_of(point) * size))
   masses: List<Mass> = List.filled_by(points.size, _ => rng.float().powi(3))
   firm = 2.0 * gravity.length() * masses.sum() * size * size
   stiffness = if is_soft { firm * (0.0005 + 0.05 * rng.float()) } else { firm }
@@ -76,7 +76,7 @@ test "what's written balances in the sculpted shape, for any masses, size and gr
     max_stiffness: :uniform(firm),
   }
 
-  written = correct(Groom { gravity: groom.point_of(gravity), strands: [strand] }, 5.0, 0.001)
+  written = correct(Groom { gravity: geometry.point_of(gravity), strands: [strand] }, 5.0, 0.001)
   corrected = written.strands[0]
   (rest, kept_masses) = (corrected.rest_points, corrected.point_masses else panic("no masses"))
   expect corrected.status != :unstable
@@ -84,8 +84,8 @@ test "what's written balances in the sculpted shape, for any masses, size and gr
   loaded = model.bent_by_weight(rest, points, kept_masses, corrected.stiffness, written.gravity)
   expect are_near(loaded, points, size * 1e-11)
 
-  sculpted = groom.segments_of(points)
-  for i, segment in groom.segments_of(rest) {
+  sculpted = geometry.segments_of(points)
+  for i, segment in geometry.segments_of(rest) {
     expect segment.length().is_near(sculpted[i].length(), size * 1e-14)
   }
 
@@ -216,8 +216,9 @@ test "numbers of any size give finite points, and a stiffness within the limit" 
   limit: Magnitude,
 ) {
   power = F64.from_decimal(1, size)
-  points = curly(seed, 1.0).points.map(point => groom.point_of(groom.vector_of(point) * power))
-  length = groom.length_of(points)
+  points =
+    curly(seed, 1.0).points.map(point => geometry.point_of(geometry.vector_of(point) * power))
+  length = geometry.length_of(points)
   if length == 0.0 or not length.is_finite() { return }  // The reader refuses these.
   strand = Strand {
     name: "odd",
@@ -232,7 +233,7 @@ test "numbers of any size give finite points, and a stiffness within the limit" 
     gravity: [0.0, F64.from_decimal(-1, gravity), 0.0],
   })
 
-  expect corrected.rest_points.all(point => groom.vector_of(point).is_finite())
+  expect corrected.rest_points.all(point => geometry.vector_of(point).is_finite())
   expect strand.stiffness.at(0) <= corrected.stiffness.at(0) <= strand.stiffness_limit().at(0)
 }
 
@@ -249,7 +250,7 @@ test "joints of any sizes give finite points, and stay within their own limits" 
   })
 
   corrected = correct_strand(strand, usual)
-  expect corrected.rest_points.all(point => groom.vector_of(point).is_finite())
+  expect corrected.rest_points.all(point => geometry.vector_of(point).is_finite())
   for joint in 0..3 {
     expect low[joint] <= corrected.stiffness.at(joint) <= high[joint]
   }

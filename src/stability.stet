@@ -2,7 +2,8 @@
 // it settles in the sculpted shape each time.
 import vectors { vec3 }
 import extra/space { Quat }
-import ./groom { PerJoint, Point, Strand, Vector }
+import ./geometry { Point, Vector }
+import ./groom { PerJoint, Strand }
 import ./pose { Pose }
 import ./rest { RestShape }
 import ./rod { Rod }
@@ -38,7 +39,7 @@ type Outcome = in_place | close_call | away
 // Every point is within the tolerance of its sculpted place, measured in strand lengths.
 pub spec fn is_in_place(strand: Strand, points: [Point], tolerance: F64) -> Bool {
   points.size == strand.points.size and every i, sculpted in strand.points {
-    groom.distance(points[i], sculpted) / groom.chain_length(strand.points) <= tolerance
+    geometry.distance(points[i], sculpted) / geometry.chain_length(strand.points) <= tolerance
   }
 }
 
@@ -112,7 +113,7 @@ pub spec fn is_too_soft(strand: Strand, stiffness: PerJoint, conditions: Conditi
 }
 
 fn Conditions.with_gravity_times(self, factor: F64) -> Conditions {
-  Conditions { ..self, gravity: groom.point_of(groom.vector_of(@gravity) * factor) }
+  Conditions { ..self, gravity: geometry.point_of(geometry.vector_of(@gravity) * factor) }
 }
 
 // Bends a pose about the axis, evenly from the last pinned point to the tip.
@@ -142,16 +143,16 @@ fn drift(strand: Strand, points: [Point]) -> F64 {
     (result <= tolerance) == is_in_place(strand, points, tolerance)
   }
 
-  length = groom.length_of(strand.points)
+  length = geometry.length_of(strand.points)
   var farthest = 0.0
   for i, sculpted in strand.points {
     invariant every tolerance: Tolerance {
       (farthest <= tolerance) == every j in 0..i {
-        groom.distance(points[j], strand.points[j]) / length <= tolerance
+        geometry.distance(points[j], strand.points[j]) / length <= tolerance
       }
     }
 
-    offset = groom.vector_of(points[i]) - groom.vector_of(sculpted)
+    offset = geometry.vector_of(points[i]) - geometry.vector_of(sculpted)
     farthest = max(farthest, offset.length() / length)
   }
 

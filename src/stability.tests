@@ -120,7 +120,11 @@ test "the plain model hangs a pinned and uneven strand in the sculpted shape" (
 
 test "an upright strand holds up to Greenhill's load, whichever way is up" {
   direction = each(up, sideways, [0.0, 0.0, 1.0], [0.6, 0.0, -0.8])
-  conditions = Conditions { ..usual, gravity: groom.point_of(groom.vector_of(direction) * -1.0) }
+  conditions = Conditions {
+    ..usual,
+    gravity: geometry.point_of(geometry.vector_of(direction) * -1.0),
+  }
+
   expect holds(straight(direction, 100, 1.0 / 7.83), conditions)
   expect not holds(straight(direction, 100, 1.0 / 7.85), conditions)
 }
@@ -165,7 +169,7 @@ test "repeated points don't change the verdict" {
 
 test "a scene's units don't change the verdict" (seed: u16) {
   meters = curly(seed, 0.08)
-  points = meters.points.map(point => groom.point_of(groom.vector_of(point) * 100.0))
+  points = meters.points.map(point => geometry.point_of(geometry.vector_of(point) * 100.0))
   centimeters = Strand { ..meters, points, mass: 1000.0, stiffness: :uniform(0.08 * 1e9) }
   expect holds(centimeters, Conditions { ..usual, gravity: [0.0, -100.0, 0.0] }) == holds(meters)
 }

@@ -1,6 +1,6 @@
 // One step of a rod's fall against a heavy drag, and how far that step strays from the true path.
 import ./air
-import ./groom { Vector }
+import ./geometry { Vector }
 import ./pose { Pose }
 import ./rod { Rod }
 import ./tridiagonal { Row, identity_times }

@@ -2,7 +2,8 @@
 //
 // A factor could overflow, so the search goes by its level: what it makes of the softest joint
 // that has any weight beyond it.
-import ./groom { PerJoint, Point, Stiffness, Strand }
+import ./geometry { Point }
+import ./groom { PerJoint, Stiffness, Strand }
 import ./stability { Conditions, rest_points_with_margin }
 
 // Factors that are this far apart can't step over a range whose top is 1.25 times its bottom, even

@@ -2,7 +2,7 @@
 // A strand's equations have this form, so they're solved in time proportional to its points.
 import vectors { Vec3, vec3 }
 import extra/space { Mat3 }
-import ./groom { Vector }
+import ./geometry { Vector }
 
 pub type Matrix = Mat3<F64>
 
