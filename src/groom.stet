@@ -123,55 +123,6 @@ pub spec fn keeps_pins(strand: Strand, points: [Point]) -> Bool {
     and every i in 0..strand.pinned_count() { identical(points[i], strand.points[i]) }
 }
 
-// A stiffness is written as one number, unless the strand gave a list for its stiffness or its
-// limit. Then it's a list, in which a joint that can't bend keeps its own stiffness.
-pub spec fn Strand.has_form(self, written: PerJoint) -> Bool {
-  gave_list = @stiffness is :listed(_) or @max_stiffness is some(:listed(_))
-  :listed(list) = written else return not gave_list
-  gave_list
-    and list.size == @joint_count()
-    and every joint in 0..@first_free_joint() { list[joint] == @stiffness.at(joint) }
-}
-
-// Returns the strand's stiffness, with `value` at each joint that can bend. It's a list if the
-// strand gave any list, and otherwise one number, for which `value` has to be the same everywhere.
-pub fn Strand.stiffness_with(self, value: fn(Size) -> Stiffness) -> PerJoint {
-  if @stiffness is :uniform(_) and @max_stiffness is not some(:listed(_)) {
-    return :uniform(value(0))
-  }
-
-  first = @first_free_joint()
-  :listed(List.filled_by(@joint_count(), i => if i < first { @stiffness.at(i) } else { value(i) }))
-}
-
-// The stiffness that the artist gave, in the form that it's written in.
-pub fn Strand.own_stiffness(self) -> PerJoint {
-  claim @has_form(result)
-  claim every joint in 0..@joint_count() { result.at(joint) == @stiffness.at(joint) }
-
-  @stiffness_with(joint => @stiffness.at(joint))
-}
-
-// The most that the artist allows, at the joints that can bend. A strand that gives no limit
-// mustn't be stiffened at all.
-pub fn Strand.stiffness_limit(self) -> PerJoint {
-  claim @has_form(result)
-  claim every joint in @first_free_joint()..@joint_count() {
-    result.at(joint) == (@max_stiffness else @stiffness).at(joint)
-  }
-
-  limit = @max_stiffness else @stiffness
-  @stiffness_with(joint => limit.at(joint))
-}
-
-// The most that any limit could allow.
-pub fn Strand.highest_stiffness(self) -> PerJoint {
-  claim @has_form(result)
-  claim every joint in @first_free_joint()..@joint_count() { result.at(joint) == F64.max_value() }
-
-  @stiffness_with(_ => F64.max_value())
-}
-
 // A whole strand's mass is spread evenly along it, with half of each segment's share at either end.
 pub fn Strand.mass_at_each_point(self) -> List<Mass> {
   claim if @point_masses is some(given) { identical(result, given) }

@@ -1,3 +1,5 @@
+import ./stiffness_forms { stiffness_limit }
+
 const two_points = `"points": [[0, 0, 0], [3, 4, 0]]`
 
 fn groom_with(fields: Str) -> Text { `{"strands": [{"name": "a", ` + fields + "}]}" }
@@ -10,13 +12,13 @@ fn refusal_of(fields: Str) -> Text {
 test "gravity points down y, and a strand without a limit can't be stiffened" {
   groom = parse(groom_with(`"mass": 2, "stiffness": 3, ` + two_points))
   expect groom.gravity == [0.0, -9.81, 0.0]
-  expect groom.strands[0].stiffness_limit() == :uniform(3.0)
+  expect stiffness_limit(groom.strands[0]) == :uniform(3.0)
   expect length_of(groom.strands[0].points) == 5.0
 }
 
 test "a strand's limit is its max_stiffness" {
   groom = parse(groom_with(`"mass": 2, "stiffness": 3, "max_stiffness": 7, ` + two_points))
-  expect groom.strands[0].stiffness_limit() == :uniform(7.0)
+  expect stiffness_limit(groom.strands[0]) == :uniform(7.0)
 }
 
 test "numbers out of range are refused" {

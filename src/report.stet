@@ -2,6 +2,7 @@
 import unicode
 import ./groom { Groom, PerJoint, Strand }
 import ./solver { CorrectedGroom, CorrectedStrand, Status }
+import ./stiffness_forms { stiffness_limit }
 
 const headings: List<Text> = ["index", "strand", "status", "stiffness", "limit", "needs"]
 
@@ -47,7 +48,7 @@ fn row(position: Int, sculpted: Strand, corrected: CorrectedStrand) -> List<Text
     corrected.name,
     corrected.status.name,
     range_of(sculpted, sculpted.stiffness),
-    range_of(sculpted, sculpted.stiffness_limit()),
+    range_of(sculpted, stiffness_limit(sculpted)),
     needed.map(stiffness => range_of(sculpted, stiffness)) else "unknown",
   ]
 }

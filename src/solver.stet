@@ -7,6 +7,7 @@ import ./stability {
   Conditions, Degrees, Tolerance, holds_its_shape, is_too_soft, rest_points_with_margin,
 }
 import ./stiffening { stiffen }
+import ./stiffness_forms { has_form, highest_stiffness, own_stiffness, stiffness_limit }
 
 pub type Status =
   | stable     // It holds at its own stiffness.
@@ -43,7 +44,7 @@ spec fn is_same_strand(sculpted: Strand, corrected: CorrectedStrand) -> Bool {
 // No joint's stiffness is ever lowered, or raised beyond that joint's limit.
 spec fn is_within_limit(sculpted: Strand, corrected: CorrectedStrand) -> Bool {
   limit = sculpted.max_stiffness else sculpted.stiffness
-  sculpted.has_form(corrected.stiffness) and every joint in 0..sculpted.joint_count() {
+  has_form(sculpted, corrected.stiffness) and every joint in 0..sculpted.joint_count() {
     sculpted.stiffness.at(joint) <= corrected.stiffness.at(joint) <= limit.at(joint)
   }
 }
@@ -60,7 +61,7 @@ spec fn has_true_status(
     rest_points_with_margin(sculpted, corrected.stiffness, conditions),
     corrected.rest_points,
   )
-  needs_stiffening = rest_points_with_margin(sculpted, sculpted.own_stiffness(), conditions) is none
+  needs_stiffening = rest_points_with_margin(sculpted, own_stiffness(sculpted), conditions) is none
   is_raised = any joint in 0..sculpted.joint_count() {
     corrected.stiffness.at(joint) > sculpted.stiffness.at(joint)
   }
@@ -69,7 +70,7 @@ spec fn has_true_status(
     :stable => passes and not is_raised
     :stiffened => passes and needs_stiffening and is_raised
     :unstable => needs_stiffening
-      and rest_points_with_margin(sculpted, sculpted.stiffness_limit(), conditions) is none
+      and rest_points_with_margin(sculpted, stiffness_limit(sculpted), conditions) is none
       and not is_raised
       and identical(corrected.rest_points, sculpted.points)
   }
@@ -93,16 +94,16 @@ spec fn is_no_false_alarm(
   corrected: CorrectedStrand,
   conditions: Conditions,
 ) -> Bool {
-  (corrected.status is :stable or is_too_soft(sculpted, sculpted.own_stiffness(), conditions))
+  (corrected.status is :stable or is_too_soft(sculpted, own_stiffness(sculpted), conditions))
     and (corrected.status is not :unstable
-      or is_too_soft(sculpted, sculpted.stiffness_limit(), conditions))
+      or is_too_soft(sculpted, stiffness_limit(sculpted), conditions))
 }
 
 // It can be given as the strand's max_stiffness, and lowers the limit of no joint that can bend.
 spec fn is_higher_limit(strand: Strand, needed: PerJoint) -> Bool {
   limit = strand.max_stiffness else strand.stiffness
   (first, count) = (strand.first_free_joint(), strand.joint_count())
-  strand.has_form(needed)
+  has_form(strand, needed)
     and every joint in 0..count { needed.at(joint) >= strand.stiffness.at(joint) }
     and every joint in first..count { needed.at(joint) >= limit.at(joint) }
     and any joint in 0..count { needed.at(joint) > limit.at(joint) }
@@ -120,7 +121,7 @@ spec fn has_true_advice(
       and is_higher_limit(sculpted, needed)
       and rest_points_with_margin(sculpted, needed, conditions) is not none
     none => corrected.status is not :unstable
-      or is_too_soft(sculpted, sculpted.highest_stiffness(), conditions)
+      or is_too_soft(sculpted, highest_stiffness(sculpted), conditions)
   }
 }
 
@@ -131,7 +132,7 @@ fn correct_strand(strand: Strand, conditions: Conditions) -> CorrectedStrand {
   claim is_no_false_alarm(strand, result, conditions)
   claim has_true_advice(strand, result, conditions)
 
-  own = strand.own_stiffness()
+  own = own_stiffness(strand)
   flagged = CorrectedStrand {
     name: strand.name,
     status: :unstable,
@@ -146,7 +147,7 @@ fn correct_strand(strand: Strand, conditions: Conditions) -> CorrectedStrand {
     return CorrectedStrand { ..flagged, status: :stable, rest_points }
   }
 
-  limit = strand.stiffness_limit()
+  limit = stiffness_limit(strand)
   if stiffen(strand, own, limit, conditions) is some(hold) {
     return CorrectedStrand {
       ..flagged,
@@ -157,7 +158,7 @@ fn correct_strand(strand: Strand, conditions: Conditions) -> CorrectedStrand {
   }
 
   // This is only advice for the artist, so it may look beyond the limit.
-  needed_stiffness = stiffen(strand, limit, strand.highest_stiffness(), conditions)?.stiffness
+  needed_stiffness = stiffen(strand, limit, highest_stiffness(strand), conditions)?.stiffness
   proof if needed_stiffness is some(needed) {
     stiffening.is_same_unless_raised(strand, limit, needed)
   }

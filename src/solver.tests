@@ -234,7 +234,7 @@ test "numbers of any size give finite points, and a stiffness within the limit" 
   })
 
   expect corrected.rest_points.all(point => geometry.vector_of(point).is_finite())
-  expect strand.stiffness.at(0) <= corrected.stiffness.at(0) <= strand.stiffness_limit().at(0)
+  expect strand.stiffness.at(0) <= corrected.stiffness.at(0) <= stiffness_limit(strand).at(0)
 }
 
 test "joints of any sizes give finite points, and stay within their own limits" (

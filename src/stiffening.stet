@@ -5,6 +5,7 @@
 import ./geometry { Point }
 import ./groom { PerJoint, Stiffness, Strand }
 import ./stability { Conditions, rest_points_with_margin }
+import ./stiffness_forms { has_form, stiffness_with }
 
 // Factors that are this far apart can't step over a range whose top is 1.25 times its bottom, even
 // if the stability test takes 1% off each of its ends.
@@ -53,8 +54,8 @@ fn round_up(number: F64) -> F64 {
 
 // Both are in the form that the strand's stiffness is written in, and no joint is softer in `high`.
 spec fn is_at_most(strand: Strand, low: PerJoint, high: PerJoint) -> Bool {
-  strand.has_form(low)
-    and strand.has_form(high)
+  has_form(strand, low)
+    and has_form(strand, high)
     and every joint in 0..strand.joint_count() { low.at(joint) <= high.at(joint) }
 }
 
@@ -82,7 +83,7 @@ spec fn Search.allows(self, hold: Hold) -> Bool {
 fn Search.stiffness_at(self, level: F64, with_headroom: Bool = false) -> PerJoint {
   claim is_between(@strand, @start, result, @ceiling)
 
-  @strand.stiffness_with(joint => {
+  stiffness_with(@strand, joint => {
     scaled = level * (@start.at(joint) / @start_level)
     wanted = if with_headroom { round_up(scaled * headroom) } else { scaled }
     wanted.clamp(@start.at(joint), @ceiling.at(joint))

@@ -1,5 +1,6 @@
 import ./groom { Mass }
 import ./samples { spike, spiral, straight, usual }
+import ./stiffness_forms { own_stiffness, stiffness_limit }
 
 fn stiffness_under(ceiling: Stiffness) -> F64? {
   stiffen(spike(0.01), :uniform(0.01), :uniform(ceiling), usual)?.stiffness.at(0)
@@ -28,7 +29,7 @@ fn column(stiffness: PerJoint, limit: PerJoint) -> Strand {
 }
 
 fn stiffened(strand: Strand) -> List<Stiffness> {
-  hold = stiffen(strand, strand.own_stiffness(), strand.stiffness_limit(), usual)
+  hold = stiffen(strand, own_stiffness(strand), stiffness_limit(strand), usual)
   strand.free_joints(hold?.stiffness else panic("it doesn't hold at its limits"))
 }
 
@@ -56,9 +57,9 @@ expect round_up(99_901.0) == 100_000.0
 expect round_up(F64.infinity()) == F64.infinity()
 
 fn holds_times(factor: F64, strand: Strand) -> Bool {
-  limit = strand.stiffness_limit()
+  limit = stiffness_limit(strand)
   stiffness =
-    strand.stiffness_with(joint => min(strand.stiffness.at(joint) * factor, limit.at(joint)))
+    stiffness_with(strand, joint => min(strand.stiffness.at(joint) * factor, limit.at(joint)))
   rest_points_with_margin(strand, stiffness, usual) is not none
 }
 
@@ -67,7 +68,7 @@ test "no range of factors that hold is passed over, if its top is 1.25 times its
 ) {
   strand = spiral(seed)
   if holds_times(1.0, strand) { return }
-  hold = stiffen(strand, strand.own_stiffness(), strand.stiffness_limit(), usual)
+  hold = stiffen(strand, own_stiffness(strand), stiffness_limit(strand), usual)
 
   // These factors are about 2% apart, and go past every limit.
   factors = List.filled_by(120, i => F64(1.25).pow(F64(i) / 10.0))
