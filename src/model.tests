@@ -26,27 +26,27 @@ fn bends_asked(
   gravity: Point,
   pinned: Int,
 ) -> List<Vec3<F64>> {
-  (rest, points) = (vectors_of(rest_points), vectors_of(loaded))
+  (unloaded, points) = (vectors_of(rest_points), vectors_of(loaded))
   pull = vec3(gravity[0], gravity[1], gravity[2])
-  List.filled_by(rest.size - 1, joint => {
+  List.filled_by(unloaded.size - 1, joint => {
     var torque = Vec3<F64>.zero()
     if joint + 1 < pinned { return torque }
     for i in joint + 1..points.size {
       torque += (points[i] - points[joint]).cross(pull * masses[i])
     }
 
-    before = (rest[joint] - rest[max(joint - 1, 0)]).length()
-    after = (rest[joint + 1] - rest[joint]).length()
+    before = (unloaded[joint] - unloaded[max(joint - 1, 0)]).length()
+    after = (unloaded[joint + 1] - unloaded[joint]).length()
     torque * ((before + after) / 2.0 / stiffness_of(joint, stiffness))
   })
 }
 
 fn bent(rest_points: [Point], bends: [Vec3<F64>]) -> List<Point> {
-  rest = vectors_of(rest_points)
-  var points = copy rest, rotation = Quat<F64>.identity()
+  unloaded = vectors_of(rest_points)
+  var points = copy unloaded, rotation = Quat<F64>.identity()
   for joint, bend in bends {
     rotation = Quat.from_rotation_vector(bend).times(rotation)
-    points[joint + 1] = points[joint] + rotation.rotate(rest[joint + 1] - rest[joint])
+    points[joint + 1] = points[joint] + rotation.rotate(unloaded[joint + 1] - unloaded[joint])
   }
 
   points.map(point => [point.x, point.y, point.z])

@@ -15,14 +15,14 @@ pub fn turned(pose: Pose, turns: [Vector]) -> Pose {
 }
 
 // Returns where the strand's points are in the scene, starting with the pinned ones.
-pub fn points_of(rest: Rod, pose: Pose, pins: [Point]) -> List<Point> {
+pub fn points_of(rod: Rod, pose: Pose, pins: [Point]) -> List<Point> {
   require pins.size > 0
 
-  claim result.size == pins.size + rest.segments.size
+  claim result.size == pins.size + rod.segments.size
 
   var points = copy pins, position = geometry.vector_of(pins[pins.size - 1])
-  for i, segment in rest.segments {
-    position += pose[i].rotate(segment.span) * rest.length
+  for i, segment in rod.segments {
+    position += pose[i].rotate(segment.span) * rod.length
     points.push(geometry.point_of(position))
   }
 
@@ -37,10 +37,10 @@ fn bends_of(pose: Pose) -> List<Vector> {
 }
 
 // What's stored in the springs, plus what gravity could still release.
-pub fn energy(rest: Rod, pose: Pose) -> F64 {
+pub fn energy(rod: Rod, pose: Pose) -> F64 {
   bends = bends_of(pose)
   var total = 0.0
-  for i, segment in rest.segments {
+  for i, segment in rod.segments {
     total += segment.spring * bends[i].length_squared() / 2.0
     total -= segment.load.dot(pose[i].rotate(segment.span))
   }
@@ -48,9 +48,9 @@ pub fn energy(rest: Rod, pose: Pose) -> F64 {
   total
 }
 
-// Rounding can hide a change in energy of about this much, as when only a very light tip moves.
-pub fn energy_noise(rest: Rod) -> F64 {
-  1e-12 * rest.segments.sum(segment => segment.greatest_torque())
+// Floating-point error can hide about this much change in energy, as when only a light tip moves.
+pub fn energy_noise(rod: Rod) -> F64 {
+  1e-12 * rod.segments.sum(segment => segment.greatest_torque())
 }
 
 fn outer_product(a: Vector, b: Vector) -> Matrix { Mat3 { x: a * b.x, y: a * b.y, z: a * b.z } }
@@ -66,11 +66,11 @@ fn bend_curvature(bend: Vector) -> Matrix {
 
 // Returns Newton's equations for the turns that would bring the pose into balance. Their matrix is
 // the energy's second derivative, and their right side is the torque left over on each segment.
-pub fn balance_equations(rest: Rod, pose: Pose) -> List<Row> {
+pub fn balance_equations(rod: Rod, pose: Pose) -> List<Row> {
   bends = bends_of(pose)
   var rows = List<Row>()
   rows.reserve(bends.size)
-  for i, segment in rest.segments {
+  for i, segment in rod.segments {
     span = pose[i].rotate(segment.span)
     load = segment.load
     gravity_curvature =

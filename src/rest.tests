@@ -45,8 +45,8 @@ test "repeated points change nothing" {
   strand = straight(sideways, 2, 0.5)
   repeats = [0, 0, 0, 1, 1, 1, 2, 2]
   repeated = Strand { ..strand, points: repeats.map(i => strand.points[i]) }
-  rest = rest_of(strand)
-  expect are_near(rest_of(repeated), repeats.map(i => rest[i]), 1e-8)
+  rest_points = rest_of(strand)
+  expect are_near(rest_of(repeated), repeats.map(i => rest_points[i]), 1e-8)
 }
 
 test "the joint at the last pinned point has its usual spring" {

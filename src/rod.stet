@@ -28,7 +28,7 @@ pub data Rod {
 
 // A joint can also be as good as rigid because it's far stiffer than the softest. That's once its
 // load bends it by under a billionth of a radian, and more would only drown its neighbors' springs
-// in rounding.
+// in floating-point error.
 fn spring_of(stiffness: F64, joint_length: F64, load: Vector) -> F64 {
   rigid = max(load.length(), 1.0) / shortest_joint
   min(stiffness / max(joint_length, shortest_joint), rigid)

@@ -110,13 +110,14 @@ test "a strand isn't rounded to a single point, whatever the tolerance" {
 
 // Like a simulator, this has only what's written, so it spreads the mass along the rest points.
 fn hung(corrected: CorrectedStrand) -> List<Point> {
-  rest = corrected.rest_points
-  mass_per_length = (corrected.mass else panic("it has no mass")) / geometry.length_of(rest)
-  masses = List.filled_by(rest.size, i => {
-    mass_per_length * geometry.length_of(rest[max(i - 1, 0)..min(i + 2, rest.size)]) / 2.0
+  rest_points = corrected.rest_points
+  mass_per_length = (corrected.mass else panic("it has no mass")) / geometry.length_of(rest_points)
+  masses = List.filled_by(rest_points.size, i => {
+    mass_per_length * geometry.length_of(rest_points[max(i - 1, 0)..min(i + 2, rest_points.size)])
+      / 2.0
   })
 
-  model.hang(rest, masses, corrected.stiffness, down, corrected.pinned_points else 1)
+  model.hang(rest_points, masses, corrected.stiffness, down, corrected.pinned_points else 1)
 }
 
 test "what's written hangs within the tolerance, however few the decimals" (seed: u16) {

@@ -53,9 +53,9 @@ fn dot(a: [Vector], b: [Vector]) -> F64 {
 
 // Whether the energy curves upward in every direction, in all poses within this angle. Turning a
 // segment changes gravity's part of the curvature by at most the angle times its greatest torque.
-fn is_in_valley(rest: Rod, equations: [Row], angle: F64) -> Bool {
+fn is_in_valley(rod: Rod, equations: [Row], angle: F64) -> Bool {
   var rows = copy equations
-  for i, segment in rest.segments {
+  for i, segment in rod.segments {
     rows[i].own -= identity_times(angle * segment.greatest_torque())
   }
 
@@ -64,16 +64,16 @@ fn is_in_valley(rest: Rod, equations: [Row], angle: F64) -> Bool {
 
 // Near the bottom of a valley, steps with next to no drag go straight there. They leave the true
 // path, so this returns none if a ridge is as near as the bottom, or if they don't close in fast.
-fn nearby_bottom(rest: Rod, start: Pose, equations: [Row]) -> Pose? {
-  var turns = try turns_against(least_drag, :segments, rest, start, equations)
+fn nearby_bottom(rod: Rod, start: Pose, equations: [Row]) -> Pose? {
+  var turns = try turns_against(least_drag, :segments, rod, start, equations)
   var angle = largest_angle(turns)
   if angle > longest_step { return none }
-  if angle > settled_step and not is_in_valley(rest, equations, angle) { return none }
+  if angle > settled_step and not is_in_valley(rod, equations, angle) { return none }
 
   var current = pose.turned(start, turns)
   while angle > settled_step {
     turns =
-      try turns_against(least_drag, :segments, rest, current, pose.balance_equations(rest, current))
+      try turns_against(least_drag, :segments, rod, current, pose.balance_equations(rod, current))
     previous_angle = replace(edit angle, largest_angle(turns))
     if angle > previous_angle / 2.0 { return none }
     current = pose.turned(current, turns)
@@ -85,7 +85,7 @@ fn nearby_bottom(rest: Rod, start: Pose, equations: [Row]) -> Pose? {
 // Carries `strayed`, the turns from the rod's pose to its true one, through a step. Returns the
 // angle by which they'd have changed that step, or 0 if they're dying away.
 fn carry_straying(
-  rest: Rod,
+  rod: Rod,
   current: Pose,
   damping: Damping,
   step: Step,
@@ -94,7 +94,7 @@ fn carry_straying(
   // Take the same plain step from a little way toward the true pose, and scale up the difference.
   scale = max(largest_angle(strayed) / probing_turn, 1.0)
   probe = pose.turned(current, strayed.map(turn => turn / scale))
-  probed = turns_against(step.drag, damping, rest, probe, pose.balance_equations(rest, probe))
+  probed = turns_against(step.drag, damping, rod, probe, pose.balance_equations(rod, probe))
     else return F64.infinity()
 
   changes = List.filled_by(probed.size, i => (probed[i] - step.plain[i]) * scale)
@@ -119,20 +119,20 @@ fn ignore_sideways_straying(current: Pose, normal: Vector, edit strayed: [Vector
 
 // Follows the rod from `start`, in steps that are `fineness` times shorter than rough ones. Unless
 // they're the finest, it gives up as soon as it's in doubt.
-fn follow(rest: Rod, start: Pose, damping: Damping, fineness: u8) -> Attempt {
+fn follow(rod: Rod, start: Pose, damping: Damping, fineness: u8) -> Attempt {
   largest_error = largest_step_error / (F64(fineness) * F64(fineness))
-  plane = rest.upright_plane()
+  plane = rod.upright_plane()
   var current = copy start, drag = 1.0, strayed = List.filled(start.size, Vec3<F64>.zero())
   for _ in 0..most_steps * Int(fineness) {
-    equations = pose.balance_equations(rest, current)
-    if nearby_bottom(rest, current, equations) is some(end) { return :ended(end) }
-    step = step_with_drag(rest, current, equations, damping, largest_error, edit drag) else break
+    equations = pose.balance_equations(rod, current)
+    if nearby_bottom(rod, current, equations) is some(end) { return :ended(end) }
+    step = step_with_drag(rod, current, equations, damping, largest_error, edit drag) else break
     if step.angle == 0.0 { break }  // It's balanced on a ridge.
 
     if fineness < finest {
       if plane is some(normal) { ignore_sideways_straying(current, normal, edit strayed) }
-      change = carry_straying(rest, current, damping, step, edit strayed)
-      if change > doubtful_share(damping) * step.angle and not is_in_valley(rest, equations, 0.0) {
+      change = carry_straying(rod, current, damping, step, edit strayed)
+      if change > doubtful_share(damping) * step.angle and not is_in_valley(rod, equations, 0.0) {
         return :doubtful
       }
     }
@@ -144,9 +144,9 @@ fn follow(rest: Rod, start: Pose, damping: Damping, fineness: u8) -> Attempt {
 }
 
 // Follows the rod from `start`, as finely as its path needs.
-pub fn settle(rest: Rod, start: Pose, damping: Damping) -> Fall {
+pub fn settle(rod: Rod, start: Pose, damping: Damping) -> Fall {
   for fineness in [1, 4, finest] {
-    if follow(rest, start, damping, fineness) is :ended(end) {
+    if follow(rod, start, damping, fineness) is :ended(end) {
       return Fall { end, is_close_call: fineness == finest }
     }
   }
@@ -156,17 +156,17 @@ pub fn settle(rest: Rod, start: Pose, damping: Damping) -> Fall {
 
 // Whether `balance` is on a ridge, and from `start` the rod soon gets below it, to a pose that
 // `is_far`. It can't climb back from there.
-pub fn slides_off(rest: Rod, balance: Pose, start: Pose, is_far: fn(Pose) -> Bool) -> Bool {
-  if is_in_valley(rest, pose.balance_equations(rest, balance), 0.0) { return false }
+pub fn slides_off(rod: Rod, balance: Pose, start: Pose, is_far: fn(Pose) -> Bool) -> Bool {
+  if is_in_valley(rod, pose.balance_equations(rod, balance), 0.0) { return false }
 
-  height = pose.energy(rest, balance) - pose.energy_noise(rest)
+  height = pose.energy(rod, balance) - pose.energy_noise(rod)
   var current = copy start, drag = 1.0
   for _ in 0..most_sliding_steps {
-    equations = pose.balance_equations(rest, current)
+    equations = pose.balance_equations(rod, current)
     step =
-      step_with_drag(rest, current, equations, :segments, largest_step_error, edit drag) else break
+      step_with_drag(rod, current, equations, :segments, largest_step_error, edit drag) else break
     current = step.next
-    if pose.energy(rest, current) < height and is_far(current) { return true }
+    if pose.energy(rod, current) < height and is_far(current) { return true }
   }
 
   false

@@ -3,14 +3,14 @@ import extra/space { Quat }
 import ./geometry { Point }
 import ./groom { Strand }
 import ./model
-import ./rest as unloaded
+import ./rest
 import ./samples { are_near, bent_hair, curly, down, sideways, spike, straight, up }
 
 // Takes the strand's points as its rest shape, tilts it about z, and lets it go.
 fn let_go(strand: Strand, tilt: F64 = 0.0, damping: Damping = :segments) -> List<Point>? {
-  rest = Rod(strand, strand.points, strand.stiffness, down)
-  start = List.filled(rest.segments.size, Quat.from_rotation_vector(vec3(0.0, 0.0, tilt)))
-  pose.points_of(rest, try settle(rest, start, damping).end, strand.pins())
+  rod = Rod(strand, strand.points, strand.stiffness, down)
+  start = List.filled(rod.segments.size, Quat.from_rotation_vector(vec3(0.0, 0.0, tilt)))
+  pose.points_of(rod, try settle(rod, start, damping).end, strand.pins())
 }
 
 fn tip_of(strand: Strand, tilt: F64 = 0.0) -> Point {
@@ -64,8 +64,8 @@ test "only a strand in one upright plane is flat" {
 
 test "rough steps are enough for limp, flat hair that rolls out of its plane" {
   strand = bent_hair(1.0, 16, 0.0008)
-  shape = unloaded.rest_shape(strand, strand.stiffness, down) else panic("it has no rest shape")
-  rest = Rod(strand, shape.points, strand.stiffness, down)
+  shape = rest.rest_shape(strand, strand.stiffness, down) else panic("it has no rest shape")
+  rod = Rod(strand, shape.points, strand.stiffness, down)
   start = List.filled(16, Quat.from_rotation_vector(vec3(1e-4, 0.0, 0.0)))
-  expect follow(rest, start, :segments, 1) is not :doubtful
+  expect follow(rod, start, :segments, 1) is not :doubtful
 }

@@ -78,20 +78,22 @@ test "what's written balances in the sculpted shape, for any masses, size and gr
 
   written = correct(Groom { gravity: geometry.point_of(gravity), strands: [strand] }, 5.0, 0.001)
   corrected = written.strands[0]
-  (rest, kept_masses) = (corrected.rest_points, corrected.point_masses else panic("no masses"))
+  (rest_points, kept_masses) =
+    (corrected.rest_points, corrected.point_masses else panic("no masses"))
   expect corrected.status != :unstable
 
-  loaded = model.bent_by_weight(rest, points, kept_masses, corrected.stiffness, written.gravity)
+  loaded =
+    model.bent_by_weight(rest_points, points, kept_masses, corrected.stiffness, written.gravity)
   expect are_near(loaded, points, size * 1e-11)
 
   sculpted = geometry.segments_of(points)
-  for i, segment in geometry.segments_of(rest) {
+  for i, segment in geometry.segments_of(rest_points) {
     expect segment.length().is_near(sculpted[i].length(), size * 1e-14)
   }
 
   // A soft strand can have several valleys, and which it falls into depends on the drag.
   if is_soft { return }
-  hung = model.hang(rest, kept_masses, corrected.stiffness, written.gravity)
+  hung = model.hang(rest_points, kept_masses, corrected.stiffness, written.gravity)
   expect corrected.status == :stable and are_near(hung, points, size * 1e-9)
 }
 
@@ -133,9 +135,9 @@ test "a curl falls into its sculpted shape, whether its joints or the air slow i
   corrected = correct_strand(strand, usual)
   expect corrected.status == :stiffened
 
-  (rest, masses) = (corrected.rest_points, strand.mass_at_each_point())
-  hung = model.hang(rest, masses, corrected.stiffness, down, rate: 0.01)
-  sunk = model.sink(rest, masses, corrected.stiffness, down)
+  (rest_points, masses) = (corrected.rest_points, strand.mass_at_each_point())
+  hung = model.hang(rest_points, masses, corrected.stiffness, down, rate: 0.01)
+  sunk = model.sink(rest_points, masses, corrected.stiffness, down)
   expect are_near(hung, strand.points, 1e-9) and are_near(sunk, strand.points, 1e-3)
 }
 
@@ -146,9 +148,9 @@ test "a pinned curl falls into its sculpted shape, with the pins that are writte
   expect corrected.status == :stiffened and corrected.pinned_points == count
   expect corrected.rest_points[..count] == strand.points[..count]
 
-  (rest, masses) = (corrected.rest_points, strand.mass_at_each_point())
-  hung = model.hang(rest, masses, corrected.stiffness, down, count, rate: 0.01)
-  sunk = model.sink(rest, masses, corrected.stiffness, down, count)
+  (rest_points, masses) = (corrected.rest_points, strand.mass_at_each_point())
+  hung = model.hang(rest_points, masses, corrected.stiffness, down, count, rate: 0.01)
+  sunk = model.sink(rest_points, masses, corrected.stiffness, down, count)
   expect are_near(hung, strand.points, 1e-9) and are_near(sunk, strand.points, 1e-3)
 }
 
@@ -187,9 +189,9 @@ fn check_advice_for_uneven_curl(seed: u8) {
   expect corrected.status == :stiffened
 
   // Its limits can leave it next to no headroom, so the air has to be just what README.md says.
-  (rest, masses) = (corrected.rest_points, strand.mass_at_each_point())
-  hung = model.hang(rest, masses, corrected.stiffness, down, count, rate: 0.01)
-  sunk = model.sink(rest, masses, corrected.stiffness, down, count, spin: 0.01)
+  (rest_points, masses) = (corrected.rest_points, strand.mass_at_each_point())
+  hung = model.hang(rest_points, masses, corrected.stiffness, down, count, rate: 0.01)
+  sunk = model.sink(rest_points, masses, corrected.stiffness, down, count, spin: 0.01)
   expect are_near(hung, strand.points, 1e-9) and are_near(sunk, strand.points, 1e-3)
 }
 

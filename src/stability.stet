@@ -220,7 +220,7 @@ fn run_trials(
 
   shape = rest.rest_shape(strand, stiffness, conditions.gravity) else return :away
 
-  // The rod is built from the rest points as they'll be written, so that their rounding is tested.
+  // The rod is built from the rest points as they'll be written, so any error in them is tested.
   rod = Rod(strand, rest_points, stiffness, conditions.gravity)
   if topples(strand, rod, shape.sculpted_pose, conditions) { return :away }
   if not survives_nudges(strand, rod, shape.sculpted_pose, conditions) { return :away }

@@ -230,7 +230,7 @@ test "the tolerance is a fraction of the whole strand, however much of it is pin
 }
 
 test "a strand that never comes to rest doesn't hold, however wide the tolerance is" {
-  // This nudge rounds to nothing, so it leaves the strand balanced on end.
+  // This nudge underflows to nothing, so it leaves the strand balanced on end.
   toppling = straight(up, 4, 0.01)
   expect not holds(toppling, Conditions { ..usual, nudge: 5e-324, tolerance: 10.0 })
   expect holds(toppling, Conditions { ..usual, tolerance: 10.0 })

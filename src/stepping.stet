@@ -13,7 +13,7 @@ pub type Damping =
 
 // These are the most that any segment turns in one step, in radians.
 pub const longest_step = 0.25  // A longer one could jump into another valley.
-const trusted_step = 1e-5      // Rounding can hide the energy that so short a step releases.
+const trusted_step = 1e-5      // Floating-point error can hide the energy that this releases.
 
 // A buckled upright strand can swing around the vertical freely, and needs some drag to stop.
 pub const least_drag = 1e-6
@@ -43,9 +43,9 @@ pub fn largest_angle(turns: [Vector]) -> F64 {
   largest
 }
 
-fn with_drag_in_joints(drag: F64, rest: Rod, equations: [Row]) -> List<Row> {
+fn with_drag_in_joints(drag: F64, rod: Rod, equations: [Row]) -> List<Row> {
   var rows = copy equations
-  for i, segment in rest.segments {
+  for i, segment in rod.segments {
     friction = identity_times(drag * segment.spring)
     rows[i].own += friction
     if i > 0 {
@@ -61,19 +61,19 @@ fn with_drag_in_joints(drag: F64, rest: Rod, equations: [Row]) -> List<Row> {
 pub fn turns_against(
   drag: F64,
   damping: Damping,
-  rest: Rod,
+  rod: Rod,
   current: Pose,
   equations: [Row],
 ) -> List<Vector>? {
   per_segment = drag / F64(equations.size)
   turns = try match damping {
     :segments => tridiagonal.solve(equations, per_segment)
-    :joints => tridiagonal.solve(with_drag_in_joints(drag, rest, equations), 0.0)
+    :joints => tridiagonal.solve(with_drag_in_joints(drag, rod, equations), 0.0)
     :air => {
-      spans = List.filled_by(current.size, i => current[i].rotate(rest.segments[i].span))
+      spans = List.filled_by(current.size, i => current[i].rotate(rod.segments[i].span))
 
       // The air's torque goes with the cube of the free length, and the segments' mustn't drown it.
-      air.solve(equations, per_segment * spin_drag * rest.free_share.powi(3), spans, drag)
+      air.solve(equations, per_segment * spin_drag * rod.free_share.powi(3), spans, drag)
     }
   }
 
@@ -81,21 +81,21 @@ pub fn turns_against(
 }
 
 // Returns the pose after these turns, if they make a short step downhill.
-fn step_downhill(rest: Rod, current: Pose, turns: [Vector]) -> Pose? {
-  // A step turns no segment far, and it lowers the energy as far as rounding lets anyone tell.
+fn step_downhill(rod: Rod, current: Pose, turns: [Vector]) -> Pose? {
+  // A step turns no segment far, and it lowers the energy but for floating-point error.
   claim if result is some(next) {
     identical(next, pose.turned(current, turns)) and every turn in turns { turn.length() <= 0.25 }
   }
 
   claim if result is some(next) and any turn in turns { turn.length() > 1e-5 } {
-    pose.energy(rest, next) < pose.energy(rest, current) + pose.energy_noise(rest)
+    pose.energy(rod, next) < pose.energy(rod, current) + pose.energy_noise(rod)
   }
 
   angle = largest_angle(turns)
   if not (angle <= longest_step) { return none }
   next = pose.turned(current, turns)
   if angle <= trusted_step
-      or pose.energy(rest, next) < pose.energy(rest, current) + pose.energy_noise(rest) {
+      or pose.energy(rod, next) < pose.energy(rod, current) + pose.energy_noise(rod) {
     next
   } else {
     none
@@ -104,14 +104,13 @@ fn step_downhill(rest: Rod, current: Pose, turns: [Vector]) -> Pose? {
 
 // Takes one plain step, and then two of half the length. The gap between their ends is about the
 // error that's left in the two, so adding it makes a much better step than either.
-fn step_against(drag: F64, damping: Damping, rest: Rod, current: Pose, equations: [Row]) -> Step? {
-  plain = try turns_against(drag, damping, rest, current, equations)
+fn step_against(drag: F64, damping: Damping, rod: Rod, current: Pose, equations: [Row]) -> Step? {
+  plain = try turns_against(drag, damping, rod, current, equations)
   if largest_angle(plain) > longest_step { return none }
 
-  first = try turns_against(2.0 * drag, damping, rest, current, equations)
+  first = try turns_against(2.0 * drag, damping, rod, current, equations)
   middle = pose.turned(current, first)
-  second =
-    try turns_against(2.0 * drag, damping, rest, middle, pose.balance_equations(rest, middle))
+  second = try turns_against(2.0 * drag, damping, rod, middle, pose.balance_equations(rod, middle))
 
   // Two turns in a row differ from their sum by half their cross product.
   error = List.filled_by(
@@ -120,7 +119,7 @@ fn step_against(drag: F64, damping: Damping, rest: Rod, current: Pose, equations
   )
   turns = List.filled_by(plain.size, i => plain[i] + error[i] * 2.0)
   Step {
-    next: try step_downhill(rest, current, turns),
+    next: try step_downhill(rod, current, turns),
     drag,
     angle: largest_angle(turns),
     plain,
@@ -131,7 +130,7 @@ fn step_against(drag: F64, damping: Damping, rest: Rod, current: Pose, equations
 // Raises `drag` until it allows a step, and then sets it to suit the next one. Returns none if the
 // forces are too large to compute with.
 pub fn step_with_drag(
-  rest: Rod,
+  rod: Rod,
   current: Pose,
   equations: [Row],
   damping: Damping,
@@ -143,7 +142,7 @@ pub fn step_with_drag(
   }
 
   while drag.is_finite() {
-    step = step_against(drag, damping, rest, current, equations) else {
+    step = step_against(drag, damping, rod, current, equations) else {
       drag *= drag_ratio
       continue
     }

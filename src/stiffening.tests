@@ -77,7 +77,7 @@ test "no range of factors that hold is passed over, if its top is 1.25 times its
     run = if holds_times(factor, strand) { run + 1 } else { 0 }
     if run <= 10 { continue }
 
-    // This allows for the search's precision, the headroom and the rounding.
+    // This allows for the search's precision, the headroom and `round_up`.
     most = strand.stiffness.at(0) * factors[i - 10] * 1.02 * 1.1 * 1.01
     expect hold is some(found) and found.stiffness.at(0) <= most
     return

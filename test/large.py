@@ -64,20 +64,20 @@ def at_each_joint(stiffness, strand):
 
 def check_balance(strand, corrected):
     """Bending the rest shape by the sculpted shape's torques has to give the sculpted shape."""
-    points, rest = strand["points"], corrected["rest_points"]
+    points, rest_points = strand["points"], corrected["rest_points"]
     lengths = [math.dist(a, b) for a, b in zip(points, points[1:])]
     shares = [(a + b) / 2 for a, b in zip([0] + lengths, lengths + [0])]
     mass_per_length = strand["mass"] / sum(lengths)
     stiffness = at_each_joint(corrected["stiffness"], strand)
     last_pin = corrected.get("pinned_points", 1) - 1
-    axes, position = [[1, 0, 0], [0, 1, 0], [0, 0, 1]], rest[last_pin]
+    axes, position = [[1, 0, 0], [0, 1, 0], [0, 0, 1]], rest_points[last_pin]
     for joint in range(last_pin, len(lengths)):
         lever = [0, 0, 0]
         for i in range(joint + 1, len(points)):
             lever = add(lever, add(points[i], points[joint], -1), shares[i] * mass_per_length)
         bend = [x * shares[joint] / stiffness[joint] for x in cross(lever, GRAVITY)]
         axes = [rotate(axis, bend) for axis in axes]
-        for axis, amount in zip(axes, add(rest[joint + 1], rest[joint], -1)):
+        for axis, amount in zip(axes, add(rest_points[joint + 1], rest_points[joint], -1)):
             position = add(position, axis, amount)
         assert math.dist(position, points[joint + 1]) < 1e-12, strand["name"]
 
