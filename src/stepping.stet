@@ -80,6 +80,11 @@ pub fn turns_against(
   if turns.all(turn => turn.is_finite()) { turns } else { none }
 }
 
+// What gravity would release if the rod fell from level to hanging straight down.
+spec fn energy_of_a_fall(rod: Rod) -> F64 {
+  rod.segments.sum(segment => segment.span.length() * segment.load.length())
+}
+
 // Returns the pose after these turns, if they make a short step downhill.
 fn step_downhill(rod: Rod, current: Pose, turns: [Vector]) -> Pose? {
   // A step turns no segment far, and it lowers the energy but for floating-point error.
@@ -88,7 +93,7 @@ fn step_downhill(rod: Rod, current: Pose, turns: [Vector]) -> Pose? {
   }
 
   claim if result is some(next) and any turn in turns { turn.length() > 1e-5 } {
-    pose.energy(rod, next) < pose.energy(rod, current) + pose.energy_noise(rod)
+    pose.energy(rod, next) < pose.energy(rod, current) + 1e-12 * energy_of_a_fall(rod)
   }
 
   angle = largest_angle(turns)
