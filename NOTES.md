@@ -1,5 +1,11 @@
 # Notes
 
+## Open questions
+- **Should a strand that topples still fail, if it would pass every trial?** It does today, against
+  the intent of rule 6. The one known kind has a heavy kink that's shorter than the tolerance, and a
+  tail 100,000 times lighter. Following every toppling strand to its end would mend that, but runs
+  would take 1.5 to 2 times as long.
+
 ## Rules that must always hold
 1. Every strand keeps its name, its place in the order and its number of points.
 2. A strand's root never moves, and every pinned point is written exactly where it was sculpted.

@@ -161,6 +161,7 @@ fn drift(strand: Strand, points: [Point]) -> F64 {
 
 // Whether the sculpted shape is an unstable balance, which the strand leaves for good, by ten times
 // the tolerance. Most soft strands fail this way, and it would be slow to follow each to its end.
+// It's only tested that such a strand would fail a nudge too, and NOTES.md has an exception.
 fn topples(strand: Strand, rod: Rod, sculpted: Pose, conditions: Conditions) -> Bool {
   start = nudged(rod, sculpted, nudge_axes[0], conditions.nudge)
   settle.slides_off(rod, sculpted, start, current => {

@@ -1,3 +1,4 @@
+import random
 import ./groom { Mass, Stiffness }
 import ./model
 import ./samples {
@@ -321,6 +322,53 @@ test "a curl falls the same ways at the end of a long pinned part" {
   })
 
   expect falls_in_turn(strand) == [true, true, false]
+}
+
+// Toppling, which is a shortcut for a nudge that would fail.
+
+// Returns whether the strand topples. If it does, it's expected to fail a nudge too.
+fn check_toppling(strand: Strand, conditions: Conditions) -> Bool {
+  shape = rest.rest_shape(strand, strand.stiffness, down) else return false
+  rod = Rod(strand, shape.points, strand.stiffness, down)
+  if not topples(strand, rod, shape.sculpted_pose, conditions) { return false }
+  expect not survives_nudges(strand, rod, shape.sculpted_pose, conditions)
+  true
+}
+
+test "a strand that topples would also fail a trial, with any nudge and tolerance" (seed: u8) {
+  var rng = random.stream(seed, 5)
+  (nudge, tolerance) = (1.0 + 178.0 * rng.float(), F64(10).pow(0.5 - 5.0 * rng.float()))
+  conditions = each(usual, Conditions { ..usual, nudge, tolerance })
+  for stiffness in [0.003, 0.01, 0.03, 0.1] {
+    even = curly(seed, stiffness)
+    _ = check_toppling(even, conditions)
+    _ = check_toppling(Strand { ..even, stiffness: uneven(even, stiffness, seed) }, conditions)
+    _ = check_toppling(pinned(1 + Int(seed) % 3, ringlet(seed, stiffness)), conditions)
+  }
+}
+
+// A nudge can carry these far beyond the place where they end up.
+test "so would one that's only just too soft, and leans only a little" {
+  conditions = Conditions { ..usual, nudge: each(1.0, 5.0, 90.0), tolerance: each(0.001, 0.03) }
+  toppled = List.filled_by(30, i => {
+    shortfall = F64(0.5).powi(i + 1)
+    check_toppling(spike(0.25 * (1.0 - shortfall)), conditions)
+  })
+
+  expect toppled.first() == true and toppled.last() == false
+}
+
+// This is the open question in NOTES.md. The kink falls over, which moves no point by the
+// tolerance, while the light tail is still far away on its way back from the nudge.
+test "the known exception: a tiny, heavy kink topples though it would pass every trial" {
+  points: List<Point> = [[0.0, 0.0, 0.0], [0.0, 4e-4, 0.0], [0.0, -1.0, 0.0]]
+  point_masses: List<Mass> = [0.0, 1.0, 1e-5]
+  strand = Strand { name: "kink", points, point_masses, stiffness: :listed([7e-8, 1e-9]) }
+  shape = rest.rest_shape(strand, strand.stiffness, down) else panic("it has no rest shape")
+  rod = Rod(strand, shape.points, strand.stiffness, down)
+  expect topples(strand, rod, shape.sculpted_pose, usual) and not holds(strand)
+  expect survives_nudges(strand, rod, shape.sculpted_pose, usual)
+  expect falls_in_turn(strand) == [true, true, true]
 }
 
 // Close calls, and the 0.1% margin.
