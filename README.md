@@ -1,33 +1,108 @@
 # hair-rest
 
-Sculpted hair droops as soon as physics is switched on. `hair-rest` finds the unloaded shape that
-gravity pulls into exactly the sculpted one. It nudges each strand to see whether it comes back,
-stiffens those that don't, up to the artist's limit, and flags the ones that still won't hold.
+Sculpted hair droops as soon as physics is switched on. `hair-rest` is a command that corrects for
+that. It reads a *groom*, which is a set of sculpted guide strands, and finds each strand's *rest
+shape*: the unloaded shape that gravity pulls into exactly the sculpted one. Give a simulator the
+rest shapes, and the hair hangs as the artist styled it.
 
-## Running it
+A soft strand can still fall out of its style. So the command nudges each one to see whether it comes
+back, stiffens those that don't, up to the artist's limit, and flags the ones that still won't hold.
 
-Build it with `stet build -o tmp/hair-rest`. Then:
+## Correcting a groom
 
-    $ tmp/hair-rest examples/groom.json --out tmp/rest.json
-    index  strand  status     stiffness  limit  needs
-        1  quiff   stiffened  8e-9       4e-8   1.66e-8
-        2  spike   unstable   8e-9       4e-8   8.95e-8
-    3 strands: 1 stable, 1 stiffened, 1 unstable
+[examples/groom.json](examples/groom.json) has three strands, in meters and kilograms:
 
-Where the joints that can bend differ, a column has the least and the greatest, as in `1.5..2.6`.
+```json
+{
+  "gravity": [0, -9.81, 0],
+  "strands": [
+    {
+      "name": "fringe",
+      "points": [[0, 0.08, 0.05], [0, 0.09, 0.07], [0.005, 0.085, 0.09], [0.01, 0.065, 0.1]],
+      "mass": 4.3e-7,
+      "stiffness": 8e-9
+    },
+    {
+      "name": "quiff",
+      "points": [[0, 0.09, 0.03], [0, 0.13, 0.04], [0, 0.16, 0.07], [0.01, 0.17, 0.11]],
+      "mass": 8.2e-7,
+      "stiffness": 8e-9,
+      "max_stiffness": 4e-8
+    },
+    {
+      "name": "spike",
+      "points": [[0, 0.1, 0], [0, 0.17, 0], [0, 0.24, 0], [0, 0.31, 0]],
+      "point_masses": [2.3e-7, 4.6e-7, 4.6e-7, 2.3e-7],
+      "stiffness": 8e-9,
+      "max_stiffness": 4e-8
+    }
+  ]
+}
+```
+
+From the top of this project, build the command and run it on that groom. `--decimals 6` is
+optional, and keeps the numbers short.
+
+```sh
+stet build -o tmp/hair-rest
+tmp/hair-rest examples/groom.json --out tmp/rest.json --decimals 6
+```
+
+It prints a list of the strands that were too soft, and exits with 1, since one of them still is:
+
+```text
+index  strand  status     stiffness  limit  needs
+    1  quiff   stiffened  8e-9       4e-8   1.66e-8
+    2  spike   unstable   8e-9       4e-8   8.95e-8
+3 strands: 1 stable, 1 stiffened, 1 unstable
+```
+
+`stiffness` and `limit` are what the artist gave. **`needs` is a stiffness at which the strand
+holds,** and is usually about 10% more than the least that would do.
+- The fringe holds as it is, so it isn't listed.
+- The quiff needs 1.66e-8. That's within its limit, so it has been given that.
+- The spike needs 8.95e-8, which is over its limit, so it's left as it was sculpted. To have it
+  corrected, raise its `max_stiffness` to that and run the command again.
+
+If the joints that can bend differ, a column has the least and the greatest, as in `1.5..2.6`.
+
+The command writes this to tmp/rest.json, all on one line. A simulator should use each strand's
+`rest_points` and `stiffness`. The fringe's tip now rests 14 mm higher, so that it sags into place.
+
+```json
+{"gravity":[0,-9.81,0],"strands":[
+  {"name":"fringe","status":"stable","mass":4.3e-7,"stiffness":8e-9,
+   "rest_points":[[0,0.08,0.05],[-0.000232,0.093195,0.068051],
+                  [0.004911,0.094691,0.088577],[0.011177,0.079285,0.104337]]},
+  {"name":"quiff","status":"stiffened","mass":8.2e-7,"stiffness":1.66e-8,
+   "rest_points":[[0,0.09,0.03],[-0.000687,0.131158,0.027648],
+                  [-0.002597,0.173507,0.029356],[0.005564,0.211416,0.04657]]},
+  {"name":"spike","status":"unstable","point_masses":[2.3e-7,4.6e-7,4.6e-7,2.3e-7],
+   "stiffness":8e-9,"needed_stiffness":8.95e-8,
+   "rest_points":[[0,0.1,0],[0,0.17,0],[0,0.24,0],[0,0.31,0]]}]}
+```
+
+It's proved that every strand keeps its name, its order, its number of points and its root, and that
+no stiffness goes over its limit. The physics is only tested, and can still pass a strand that would
+fall. [The last section](#whats-proved-and-whats-tested) has the details.
+
+## Options and exit codes
 
 | Argument | Meaning |
 |-|-|
 | `GROOM` | The sculpted strands, or `-` for standard input |
-| `-o`, `--out FILE` | Where to write the corrected strands. A file has to be new, empty or an earlier output |
+| `-o`, `--out FILE` | Where to write the corrected strands |
 | `--nudge DEGREES` | How far the stability test turns each tip. It's 5 by default |
 | `--tolerance FRACTION` | How far a point may settle from its place, in strand lengths. It's 0.001 by default |
 | `--decimals N` | Rounds the rest points to N places, from 0 to 15, for a [smaller file](#smaller-files) |
 
-It exits with 0 if every strand holds, 1 if some are unstable (the file is still written), 2 for a
-bad argument or input, and 3 if it can't write its output. An `--out` that holds anything else exits
-with 2, and one whose folder is missing exits with 3, both before solving. What it holds is checked
-again just before writing, so only a file that's put there during the write itself can be lost.
+The command exits with 0 if every strand holds, 1 if some are unstable (the file is still written),
+2 for a bad argument or input, and 3 if it can't write its output.
+
+The file that `--out` names has to be new, empty or an earlier output. One that holds anything else
+exits with 2, and one whose folder is missing exits with 3, both before solving. What it holds is
+checked again just before writing, so only a file that's put there during the write itself can be
+lost.
 
 ## The files
 
@@ -105,6 +180,11 @@ friction in the joints, or air, which includes 1% of the first kind. Each time, 
 settle within the tolerance of its sculpted place. That's a fraction of the whole strand's length,
 pinned or not. A fall is followed again in finer steps if their error could change where it ends.
 
+To save time, a strand fails at once if it *topples*, which is to slide well away from a sculpted
+shape that's an unstable balance.
+
+## How long it takes
+
 On four cores, 5,000 guides of 32 points take about 7 seconds if half of them need stiffening, and
 100,000 a little over two minutes. 5,000 stable ones take under a second. Long, limp hair is slower,
 at about 3 seconds for 300 guides of 0.3 to 1.5 m. Time grows in step with the points, though the
@@ -113,7 +193,10 @@ limits of floating-point arithmetic may slow a single strand of over 60,000. An 
 
 ## What's proved and what's tested
 
-**Proved,** from the groom as it was read to the JSON and the list that are handed over for writing:
+### Proved
+
+The proofs run from the groom as it was read to the JSON and the list that are handed over for
+writing.
 - Every strand keeps its name, its place in the order, its number of points and its masses. The
   groom keeps its gravity.
 - The root and every other pinned point are exactly where they were sculpted. `pinned_points` is
@@ -138,9 +221,11 @@ limits of floating-point arithmetic may slow a single strand of over 60,000. An 
   or an earlier output, unless `--out` names standard output or standard error.
 - Nothing is solved until `--out` has been seen to exist, or a save to it has been tried.
 
-**Checked on every run:** a strand that settles away from the sculpted shape in the command's own
-simulation, or never settles there, is flagged. The stability test lets a strand go seven times:
-after each of four nudges, and from its rest shape with each of three drags. It's proved that:
+### Checked on every run
+
+A strand that settles away from the sculpted shape in the command's own simulation, or never settles
+there, is flagged. The stability test lets a strand go seven times: after each of four nudges, and
+from its rest shape with each of three drags. Two things are proved about those trials:
 - A strand that isn't flagged came to rest within the tolerance all seven times, with the rest
   points, pins and stiffnesses that are written for it. That goes for rounded points too.
 - A strand fails the test only if it fails one of those trials, has no rest shape, or is seen to
@@ -156,22 +241,28 @@ after each of four nudges, and from its rest shape with each of three drags. It'
 - It can't show that a strand would survive a larger push, the swing of a real fall, or a simulator
   with another kind of rod or drag.
 
-**Only tested:**
-- The physics: the rest shape, the poses that a strand is let go from, and where it settles. It's
-  compared with two plain simulations, and with the textbook answers for a cantilever's sag, a column
-  that buckles under its own weight and a beam that rolls over sideways.
-- That each joint bends by its own stiffness, that only the free part bends, and that a strand with
-  nothing left to bend is stable.
-- That a joint with no weight beyond it decides no status.
-- How a `mass` is spread along a strand, or along its rounded points.
-- That segments keep their lengths unless they're rounded.
-- That stiffening and `needed_stiffness` use one factor, and that it's little more than the least
-  that holds.
-- That a flagged strand also fails between its own stiffness and its limits.
-- The rounding itself, including that no coordinate moves by more than half a unit in the last
-  place. It's compared with exact arithmetic.
-- Reading the arguments and the groom, with their defaults, including the groom's `pinned_points`.
-- Which of 2 and 3 a failure exits with.
-- The list's layout, and its three columns of stiffnesses.
-- That the checks on `--out` recognize a sculpted groom and a missing folder, that the JSON reaches
-  the disk, and that a crash leaves the old output or the new one.
+### Only tested
+
+The physics is only tested. That covers the rest shape, the poses that a strand is let go from, and
+where it settles. The tests compare it with two plain simulations, and with the textbook answers for
+a cantilever's sag, a column that buckles under its own weight and a beam that rolls over sideways.
+
+These are also tested, and not proved:
+- Each joint bends by its own stiffness, only the free part bends, and a strand with nothing left to
+  bend is stable.
+- A joint with no weight beyond it decides no status.
+- A strand that topples would also fail one of the trials. **There's a known exception,** which is
+  stiffened or flagged needlessly: a heavy kink that's shorter than the tolerance, on a strand that
+  otherwise weighs next to nothing.
+- A `mass` is spread evenly along a strand, or along its rounded points.
+- Segments keep their lengths unless they're rounded.
+- Stiffening and `needed_stiffness` use one factor, which is little more than the least that holds.
+- A flagged strand also fails between its own stiffness and its limits.
+- `--decimals` rounds as exact arithmetic does, so no coordinate moves by more than half a unit in
+  the last place.
+- The arguments and the groom are read correctly, with their defaults and the groom's
+  `pinned_points`.
+- A failure exits with the right one of 2 and 3.
+- The list is laid out as shown, with the right values in its three columns of stiffnesses.
+- The checks on `--out` recognize a sculpted groom and a missing folder. The JSON reaches the disk,
+  and a crash leaves the old output or the new one.
