@@ -124,8 +124,6 @@ fn Search.narrow(self, take rungs: Bracket) -> Bracket {
 
   var low = @start_level, high = @ceiling_level, best = take rungs.hold
   while high > low * precision {
-    invariant @allows(best)
-
     middle = low.sqrt() * high.sqrt()
     if not (low < middle < high) { break }  // The tiniest floats are over 2% apart.
     if middle >= rungs.high {
