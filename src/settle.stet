@@ -34,9 +34,10 @@ pub data Fall {
 }
 
 // One try at following a fall, in steps of one size.
-type Attempt =
-  | ended(Pose?)  // This holds the fall's `end`.
-  | doubtful      // The steps may have strayed over a ridge, so it was given up.
+data Attempt {
+  end: Pose?,
+  is_doubtful: Bool = false,  // whether it was given up, since it may have strayed over a ridge
+}
 
 // An attempt is doubtful once its straying would change a step on a ridge by this share. What's
 // tracked is the straying of plain steps, which is usually several times that of the steps that are
@@ -125,7 +126,7 @@ fn follow(rod: Rod, start: Pose, damping: Damping, fineness: u8) -> Attempt {
   var current = copy start, drag = 1.0, strayed = List.filled(start.size, Vec3<F64>.zero())
   for _ in 0..most_steps * Int(fineness) {
     equations = pose.balance_equations(rod, current)
-    if nearby_bottom(rod, current, equations) is some(end) { return :ended(end) }
+    if nearby_bottom(rod, current, equations) is some(end) { return Attempt { end } }
     step = step_with_drag(rod, current, equations, damping, largest_error, edit drag) else break
     if step.angle == 0.0 { break }  // It's balanced on a ridge.
 
@@ -133,25 +134,24 @@ fn follow(rod: Rod, start: Pose, damping: Damping, fineness: u8) -> Attempt {
       if plane is some(normal) { ignore_sideways_straying(current, normal, edit strayed) }
       change = carry_straying(rod, current, damping, step, edit strayed)
       if change > doubtful_share(damping) * step.angle and not is_in_valley(rod, equations, 0.0) {
-        return :doubtful
+        return Attempt { end: none, is_doubtful: true }
       }
     }
 
     current = step.next
   }
 
-  :ended(none)
+  Attempt { end: none }
 }
 
 // Follows the rod from `start`, as finely as its path needs.
 pub fn settle(rod: Rod, start: Pose, damping: Damping) -> Fall {
-  for fineness in [1, 4, finest] {
-    if follow(rod, start, damping, fineness) is :ended(end) {
-      return Fall { end, is_close_call: fineness == finest }
-    }
+  for fineness in [u8(1), 4] {
+    attempt = follow(rod, start, damping, fineness)
+    if not attempt.is_doubtful { return Fall { end: attempt.end, is_close_call: false } }
   }
 
-  panic("the finest steps are never doubted")
+  Fall { end: follow(rod, start, damping, finest).end, is_close_call: true }
 }
 
 // Whether `balance` is on a ridge, and from `start` the rod soon gets below it, to a pose that

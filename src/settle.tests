@@ -67,5 +67,5 @@ test "rough steps are enough for limp, flat hair that rolls out of its plane" {
   shape = rest.rest_shape(strand, strand.stiffness, down) else panic("it has no rest shape")
   rod = Rod(strand, shape.points, strand.stiffness, down)
   start = List.filled(16, Quat.from_rotation_vector(vec3(1e-4, 0.0, 0.0)))
-  expect follow(rod, start, :segments, 1) is not :doubtful
+  expect not follow(rod, start, :segments, 1).is_doubtful
 }
